@@ -1,0 +1,54 @@
+// A stream of one-bit samples, packed into words.
+
+pub const word_bits = 64
+
+// A bit's position in its word.
+pub type Shift = Int where 0 <= it < word_bits
+
+// Sample i is bit i % 64 of word i / 64, and is 1 if the voltage was negative. A spare word follows
+// the last sample, so that 64 bits can be read from any sample on with no test for the end. The
+// bits past the last sample mean nothing, and a reader has to mask them off.
+pub type Signs { pub readonly words: List<u64>, pub readonly size: Size }
+  where words.size == size.ceil_div(word_bits) + 1
+
+pub fn Signs.new(take words: List<u64>, size: Size) -> Signs {
+  require words.size == size.ceil_div(word_bits)
+
+  words.push(0)
+  Signs { words, size }
+}
+
+pub fn Signs.is_negative(self, at: Size) -> Bool {
+  require at < @size
+
+  (@words[at / word_bits] >> (at % word_bits)) & 1 == 1
+}
+
+// Returns the 64 samples that begin at any sample.
+pub inline fn Signs.word_from(self, at: Size) -> u64 {
+  require at < @size
+
+  straddle(@words[at / word_bits], @words[at / word_bits + 1], at % word_bits)
+}
+
+// Returns the 64 bits that begin `shift` bits into `low`, and run on into `high`.
+pub inline fn straddle(low: u64, high: u64, shift: Shift) -> u64 {
+  claim every i in 0..64 {
+    bit(result, i) == if i + shift < 64 { bit(low, i + shift) } else { bit(high, i + shift - 64) }
+  } by bits
+
+  // This takes two steps because a shift by 64 isn't allowed.
+  (low >> shift) | ((high <<% 1) <<% (63 - shift))
+}
+
+// Keeps only the sign of each of 64 voltages.
+pub inline fn pack(voltages: [F32; word_bits]) -> u64 {
+  var word: u64 = 0
+  for k in 0..word_bits {
+    word |= if voltages[k] < 0.0 { u64(1) << k } else { 0 }
+  }
+
+  word
+}
+
+spec fn bit(word: u64, at: Int) -> Bool { 0 <= at < 64 and (word >> at) & 1 == 1 }
