@@ -1,0 +1,34 @@
+fn out_of_600(disagreed: Size, lag: Int = 0) -> Count { Count { lag, compared: 600, disagreed } }
+
+test "the arcsine correction recovers the voltages' correlation" {
+  (disagreed, expected) =
+    each((0, 1.0), (100, 0.866025), (200, 0.5), (300, 0.0), (400, -0.5), (600, -1.0))
+  expect correlation(out_of_600(disagreed)).is_near(expected, 1e-6)
+}
+
+test "the channels lie in the flat part of the band" {
+  found = channels(List.filled_by(16, lag => out_of_600(300, lag)))
+  expect found.map(channel => 16.0 * channel.frequency) == [2.0, 3.0, 4.0, 5.0, 6.0]
+}
+
+test "a correlation at one lag is a flat spectrum whose phase slopes with that lag" {
+  (first, late) = each((-8, 0), (-8, -3), (430, 441), (-500, -500))
+  counts = List.filled_by(
+    each(16, 37),
+    k => out_of_600(if first + k == late { 200 } else { 300 }, first + k),
+  )
+  for channel in channels(counts) {
+    angle = -tau * channel.frequency * F64(late)
+    expect channel.visibility.re.is_near(0.5 * angle.cos(), 1e-9)
+    expect channel.visibility.im.is_near(0.5 * angle.sin(), 1e-9)
+  }
+}
+
+// The correlations here are 1/2, 0, -1/2, 0 and so on.
+test "a tone shows in its own channel alone" {
+  counts = List.filled_by(16, lag => out_of_600([200, 300, 400, 300][lag % 4], lag))
+  for channel in channels(counts) {
+    strength = channel.visibility.re.hypot(channel.visibility.im)
+    expect strength.is_near(if channel.frequency == 0.25 { 4.0 } else { 0.0 }, 1e-9)
+  }
+}
