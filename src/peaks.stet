@@ -1,0 +1,66 @@
+// Finds the bright spots in a map, and only afterward compares them with what was planted.
+import ./imaging { Image }
+import ./sky { Source }
+import ./telescope { Position }
+
+pub data Peak { position: Position, brightness: F64 }
+
+// Returns up to `count` local maximums that are above zero, brightest first.
+pub fn find(image: Image, count: Size) -> List<Peak> {
+  var found = List<Peak>()
+  for row in 1..image.side() - 1 {
+    for column in 1..image.side() - 1 {
+      if is_peak(image, row, column) { found.push(peak_near(image, row, column)) }
+    }
+  }
+
+  found.sort_by(peak => -peak.brightness)
+  found.truncate(count)
+  found
+}
+
+// Returns, for each peak, the index of the nearest source within `resolution` that no earlier peak
+// has taken. So two sources that blur into one peak don't both count as found.
+pub fn identify(found: [Peak], sources: [Source], resolution: F64) -> List<Int?> {
+  var matches = List<Int?>(), is_taken = List.filled(sources.size, false)
+  for peak in found {
+    distances = sources.map(source => peak.position.distance_to(source.position))
+    nearest = List
+      .filled_by(sources.size, i => i)
+      .filter(i => not is_taken[i] and distances[i] <= resolution)
+      .min_by(i => distances[i])
+    if nearest is some(i) { is_taken[i] = true }
+    matches.push(nearest)
+  }
+
+  matches
+}
+
+// Of neighbors that tie, only the first in reading order is a peak.
+fn is_peak(image: Image, row: Size, column: Size) -> Bool {
+  here = image.at(row, column)
+  for r in row - 1..=row + 1 {
+    for c in column - 1..=column + 1 {
+      there = image.at(r, c)
+      if there > here or (there == here and (r, c) < (row, column)) { return false }
+    }
+  }
+
+  here > 0.0
+}
+
+// Places the peak between pixels, by a parabola along each axis.
+fn peak_near(image: Image, row: Size, column: Size) -> Peak {
+  here = image.at(row, column)
+  down = vertex(image.at(row - 1, column), here, image.at(row + 1, column))
+  right = vertex(image.at(row, column - 1), here, image.at(row, column + 1))
+  Peak { position: image.position(F64(row) + down, F64(column) + right), brightness: here }
+}
+
+// Returns where the parabola through three pixels is highest, from -1/2 to 1/2.
+fn vertex(before: F64, middle: F64, after: F64) -> F64 {
+  require before < middle and after <= middle
+
+  (rise, fall) = (middle - before, middle - after)
+  0.5 * (rise - fall) / (rise + fall)
+}

@@ -1,0 +1,42 @@
+fn source_at(east: F64, north: F64, brightness: F64 = 1.0) -> Source {
+  Source { position: Position { east, north }, brightness }
+}
+
+fn peak_at(east: F64) -> Peak {
+  Peak { position: Position { east, north: 0.0 }, brightness: 1.0 }
+}
+
+fn blurred(sources: [Source]) -> Image {
+  Image.drawn_by(1, position => {
+    var sum = 0.0
+    for source in sources {
+      sum += source.brightness * max(0.0, 1.0 - position.distance_to(source.position).powi(2) / 9.0)
+    }
+
+    sum
+  })
+}
+
+test "peaks are placed between pixels, brightest first" {
+  sources = [source_at(-29.8, 30.0, 0.5), source_at(10.3, -4.25), source_at(0.0, 12.0, 0.2)]
+  found = find(blurred(sources), 2)
+  expect found.size == 2
+  expect found[0].position.distance_to(sources[1].position) < 1e-9
+  expect found[1].position.distance_to(sources[0].position) < 1e-9
+}
+
+test "a source midway between four pixels makes one peak" {
+  expect find(blurred([source_at(0.5, 0.5)]), 9).map(peak => peak.position)
+    == [Position { east: 0.5, north: 0.5 }]
+}
+
+test "a dark map has no peaks" { expect find(Image.new(1), 9).is_empty() }
+
+test "a peak is matched with the nearest source within the resolution" {
+  sources = [source_at(0.0, 0.0), source_at(1.0, 0.0), source_at(20.0, 0.0)]
+  expect identify([peak_at(0.8), peak_at(22.1), peak_at(18.0)], sources, 2.0) == [1, none, 2]
+}
+
+test "a source is matched only once" {
+  expect identify([peak_at(1.0), peak_at(0.0)], [source_at(0.0, 0.0)], 2.0) == [0, none]
+}
