@@ -1,0 +1,78 @@
+import ./peaks
+import ./telescope { Position }
+
+fn source_at(east: F64, north: F64, brightness: F64) -> Source {
+  Source { position: Position { east, north }, brightness }
+}
+
+fn small_plan(noise: Noise, seed: u64, antennas: Size = 8) -> Plan {
+  Plan { telescope: Telescope.new(antennas), samples: 24_001, snapshots: 8, lags: 24, noise, seed }
+}
+
+fn map_of(plan: Plan, sources: [Source]) -> Image {
+  observe(plan, sources, 1, _ => {})
+}
+
+// No two of these are mirror images, so a flipped axis or a wrong sign can't pass.
+test "sources appear where they were planted, in order of brightness" {
+  sources = [source_at(17.0, 6.0, 1.0), source_at(-30.0, 30.0, 0.75), source_at(4.0, -21.0, 0.5)]
+  plan = small_plan(3.0, 1)
+  found = peaks.find(map_of(plan, sources), 3)
+  for i, source in sources {
+    expect found[i].position.distance_to(source.position) < plan.telescope.resolution() / 4.0
+    expect found[i].brightness.is_near(source.brightness, 0.1)
+  }
+}
+
+type Offset = Int where -300 <= it <= 300
+
+test "a source anywhere in the field is the brightest peak" (
+  east: Offset,
+  north: Offset,
+  seed: u64,
+) {
+  source = source_at(F64(east) / 10.0, F64(north) / 10.0, 1.0)
+  plan = Plan { ..small_plan(1.0, seed, antennas: 5), samples: 5000, snapshots: 5, lags: 16 }
+  found = peaks.find(map_of(plan, [source]), 1)
+  expect found[0].position.distance_to(source.position) < plan.telescope.resolution() / 4.0
+}
+
+// With no receiver noise the correlations are strong, which is where one-bit sampling distorts
+// most.
+test "a source that's half as bright looks half as bright" {
+  sources = [source_at(12.0, 9.0, 2.0), source_at(-15.0, -4.0, 1.0)]
+  found = peaks.find(map_of(small_plan(0.0, 2), sources), 2)
+  expect found[0].brightness == 1.0 and found[1].brightness.is_near(0.5, 0.04)
+}
+
+test "every sample is taken, and every pair is counted at every lag of every snapshot" {
+  plan = Plan { ..small_plan(1.0, 3, antennas: 3), samples: 4003, snapshots: 4 }
+  var taken = [0; 3], hours = List<F64>()
+  _ = observe(plan, [], 1, snapshot => {
+    hours.push(snapshot.hours)
+    for i, stream in snapshot.streams { taken[i] += stream.size }
+    expect snapshot.pairs.map(
+      counted => (counted.pair.first, counted.pair.second, counted.counts.size)
+    ) == [(0, 1, 24), (0, 2, 24), (1, 2, 24)]
+  })
+
+  expect taken == [4003; 3]
+  expect hours == [-4.5, -1.5, 1.5, 4.5]
+}
+
+test "each snapshot has new noise" {
+  var first_words = Set<u64>()
+  _ = observe(small_plan(1.0, 4, antennas: 2), [], 1, snapshot => {
+    for stream in snapshot.streams { first_words.add(stream.words[0]) }
+  })
+
+  expect first_words.size == 16
+}
+
+test "the shortest snapshots leave samples to compare at every lag" {
+  plan = Plan { ..small_plan(1.0, 5), samples: 6 * 517, snapshots: 6, lags: 16 }
+  expect not is_long_enough(plan.samples - 1, plan.snapshots, plan.lags)
+  _ = observe(plan, [], 1, snapshot => {
+    expect snapshot.pairs.all(counted => counted.counts.all(count => count.compared > 0))
+  })
+}
