@@ -1,11 +1,88 @@
+// skymap: maps an invented radio sky from the signs of noisy samples.
 import cli
+import cores
+import io
+import random
+import ./observation { LagCount, Plan, SnapshotCount }
+import ./receivers { Noise }
+import ./report
+import ./sky { Source }
+import ./telescope { AntennaCount, Telescope, longest_delay }
 
-// Maps an invented radio sky from the signs of noisy samples.
-data Options {}
+const default_sources = 5
+const pixels_per_arcminute = 4
 
-Options is cli.Cli
+type ThreadCount = Int where it >= 1
+
+// Simulates a radio telescope array that keeps one bit of each sample, and maps the sky with it.
+data Options {
+  antennas: AntennaCount = 12,    // how many antennas the array has
+  samples: Size = 4_000_000,      // samples for each antenna, over all of the snapshots
+  snapshots: SnapshotCount = 64,  // how many times to listen, in 12 hours of the Earth's turning
+  lags: LagCount = 48,            // how many lags to count for each pair
+  noise: Noise = 20.0,            // each receiver's noise, where the brightest invented source is 1
+  sources: Size?,                 // how many sources to invent, in place of 5
+  plant: List<Source>,            // plant your own source, at offsets from -30 to 30 arcminutes
+  seed: u64 = 1,                  // chooses the sky and the noise
+  threads: ThreadCount?,          // use at most this many threads
+}
+
+Options is cli.Cli { plant as "--plant EAST,NORTH,BRIGHTNESS" }
+
+fn Options.plan(self) -> Plan {
+  if not observation.is_long_enough(@samples, @snapshots, @lags) {
+    fail cli.invalid(
+      "skymap",
+      "--samples must give each snapshot at least {longest_delay} more samples than there are lags",
+    )
+  }
+
+  Plan {
+    telescope: Telescope.new(@antennas),
+    samples: @samples,
+    snapshots: @snapshots,
+    lags: @lags,
+    noise: @noise,
+    seed: @seed,
+  }
+}
+
+fn Options.planted(self) -> List<Source> {
+  if not @plant.is_empty() {
+    if @sources is not none {
+      fail cli.invalid("skymap", "give --sources or --plant, but not both")
+    }
+
+    return @plant
+  }
+
+  if @sources == 0 and @noise == 0.0 {
+    fail cli.invalid("skymap", "with no sources and no noise, there's nothing to hear")
+  }
+
+  var rng = random.stream(@seed, 1)  // The observation has stream 0.
+  sky.invent(@sources else default_sources, edit rng)
+}
+
+fn run(options: Options) {
+  (plan, sources) = (options.plan(), options.planted())
+  if options.threads is some(most) { cores.at_most(most) }
+  image = observation.observe(plan, sources, pixels_per_arcminute, _ => {})
+  sections = [
+    report.summary(plan),
+    report.map(image),
+    report.findings(image, sources, plan.telescope.resolution()),
+  ]
+  io.write_stdout(sections.join("\n"))
+}
 
 fn main() -> u8 {
-  _ = cli.read<Options>("skymap") catch e { return cli.report(e) }
+  run(cli.read<Options>("skymap")) catch e {
+    return match e {
+      cli.Error(mistake) => cli.report(mistake)
+      io.Error(failure) => io.report(1, "skymap: {failure}")
+    }
+  }
+
   0
 }

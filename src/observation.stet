@@ -11,10 +11,10 @@ import ./telescope {
   Pair, SkyVector, Telescope, delay, field_center, hours_observed, longest_delay,
 }
 
-pub type SnapshotCount = Size where it >= 1, "must be at least 1"
+pub type SnapshotCount = Int where it >= 1
 
 // A source in a corner of the field is over 6 lags from the middle one, so fewer would miss it.
-pub type LagCount = Size where it >= 16, "must be at least 16"
+pub type LagCount = Int where it >= 16
 
 // `samples` is for each antenna, over all of the snapshots.
 pub data Plan {
@@ -34,7 +34,7 @@ pub data PairCounts { pair: Pair, baseline: SkyVector, counts: List<Count> }
 
 // Whether every pair has samples to compare at every lag, however far apart its antennas are.
 pub fn is_long_enough(samples: Size, snapshots: SnapshotCount, lags: LagCount) -> Bool {
-  samples / snapshots >= longest_delay + lags
+  samples / snapshots - longest_delay >= lags
 }
 
 // Returns the map, scaled so that its brightest pixel is 1. Only one snapshot is in memory at a

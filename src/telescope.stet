@@ -22,7 +22,7 @@ const radius_meters = 150.0
 // Light crosses the array in less than this.
 pub const longest_delay = 501
 
-pub type AntennaCount = Size where it >= 2, "must be at least 2"
+pub type AntennaCount = Int where it >= 2
 
 // A place on the ground, in meters from the middle of the array.
 data Antenna { east: F64, north: F64 }

@@ -1,0 +1,52 @@
+// These tests run the real main on a simulated machine.
+import server/scenarios { CommandResult, run_command }
+
+const small = "--antennas 4 --samples 8000 --snapshots 4 --lags 16"
+
+fn with_tool(scene: fn()) { scenarios.run(main, autostart: false, scene) }
+
+test "it finds a source that was planted" with scenarios {
+  with_tool(() => {
+    result = run_command("{small} --noise 1 --plant -12,7.5,3")
+    expect result.exit_code == 0 and result.stderr == ""
+    expect result.stdout.contains("Each keeps 8,000 signs, in 4 snapshots")
+    expect result.stdout.contains("1.00     -12.00    7.50    1.00")
+    expect result.stdout.ends_with("Found 1 of 1 source to within the resolution.\n")
+  })
+}
+
+test "an empty sky shows only noise" with scenarios {
+  with_tool(() => {
+    output = run_command("{small} --sources 0").stdout
+    expect output.ends_with(
+      "(noise or a sidelobe)\n\nFound 0 of 0 sources to within the resolution.\n"
+    )
+  })
+}
+
+table Mistake    | arguments: Str                          | message: Str {
+  one_antenna    | "--antennas 1"                          | "--antennas must be at least 2"
+  no_snapshots   | "--snapshots 0"                         | "--snapshots must be at least 1"
+  few_lags       | "--lags 15"                             | "--lags must be at least 16"
+  no_threads     | "--threads 0"                           | "--threads must be at least 1"
+  negative_noise | "--noise -1"                            | "--noise: must be a number that's 0 or more"
+  few_samples    | "--samples 516 --snapshots 1 --lags 16" | too_short
+  huge_lags      | "--lags 9223372036854775807"            | too_short
+  two_skies      | "--sources 1 --plant 0,0,1"             | "give --sources or --plant, but not both"
+  silence        | "--sources 0 --noise 0"                 | "with no sources and no noise, there's nothing to hear"
+  outside_field  | "--plant 31,0,1"                        | bad_source
+}
+
+const too_short = "--samples must give each snapshot at least 501 more samples than there are lags"
+
+const bad_source =
+  "--plant must be EAST,NORTH,BRIGHTNESS, with each offset from -30 to 30 and a brightness above 0"
+
+test "a mistake on the command line is explained, and exits with 2" with scenarios {
+  with_tool(() => {
+    for mistake in Mistake.all {
+      expect run_command(mistake.arguments)
+        == CommandResult { exit_code: 2, stderr: "skymap: {mistake.message} (see --help)\n" }
+    }
+  })
+}
