@@ -67,12 +67,16 @@ fn Options.planted(self) -> List<Source> {
 fn run(options: Options) {
   (plan, sources) = (options.plan(), options.planted())
   if options.threads is some(most) { cores.at_most(most) }
-  image = observation.observe(plan, sources, pixels_per_arcminute, _ => {})
-  sections = [
-    report.summary(plan),
-    report.map(image),
-    report.findings(image, sources, plan.telescope.resolution()),
-  ]
+  var sections: List<Text> = [report.summary(plan)]
+  image = observation.observe(plan, sources, pixels_per_arcminute, snapshot => {
+    if snapshot.index == 0 {
+      sections.push(report.first_signs(snapshot))
+      sections.push(report.first_counts(snapshot))
+    }
+  })
+
+  sections.push(report.map(image))
+  sections.push(report.findings(image, sources, plan.telescope.resolution()))
   io.write_stdout(sections.join("\n"))
 }
 

@@ -1,28 +1,80 @@
 // The text that the command prints.
 import ./imaging { Image, half_width }
-import ./observation { Plan }
+import ./observation { Plan, Snapshot }
 import ./peaks { Peak }
 import ./sky { Source }
+import ./spectrum
 
 // A character is about twice as tall as it's wide, so this keeps the map square.
 const arcminutes_per_line = 2
 const shades = " .:-=+*#%@"
 
+const antennas_shown = 3
+const signs_shown = 64
+const lags_shown = 15
+const longest_bar = 16
+
 pub fn summary(plan: Plan) -> Text {
   array = plan.telescope
   longest = array.baseline_meters(array.longest_pair())
   """
-    {array.size()} antennas up to {longest.to_fixed(0)} m apart listen at 21 cm, with a resolution of {array.resolution().to_fixed(1)}' (arcminutes).
+    {array.size()} antennas up to {longest.to_fixed(0)} m apart listen at 21 cm, and resolve {array.resolution().to_fixed(1)} arcminutes (').
     Each keeps {plan.samples.with_commas()} signs, in {plan.snapshots.with_noun("snapshot", "snapshots")} as the Earth turns.
     In each snapshot, each pair is compared at {plan.lags} lags.
 
     """
 }
 
+pub fn first_signs(snapshot: Snapshot) -> Text {
+  var text = "Alone, each antenna's signs look like coin tosses.\n\n"
+  for antenna, stream in snapshot.streams.first_items(antennas_shown) {
+    text.add("  antenna {antenna}  ")
+    for at in 0..signs_shown {
+      text.push(if stream.is_negative(at) { '-' } else { '+' })
+    }
+
+    text.add("\n")
+  }
+
+  text
+}
+
+// Plots the first pair's middle lags, which is where the sky shows.
+pub fn first_counts(snapshot: Snapshot) -> Text {
+  counted = snapshot.pairs[0]
+  shown = counted.counts[counted.counts.size / 2 - lags_shown / 2..][..lags_shown]
+  var strongest = F64.smallest_normal()
+  for count in shown {
+    strongest = max(strongest, spectrum.correlation(count).abs())
+  }
+
+  var text = """
+    Two antennas disagree half of the time, except at lags near a source's delay.
+    Here are antennas {counted.pair.first} and {counted.pair.second}, in the first snapshot.
+
+        lag   compared  disagreed  correlation
+
+    """
+  for count in shown {
+    correlation = spectrum.correlation(count)
+    text.add("{count.lag}".pad_start(7))
+    for total in [count.compared, count.disagreed] { text.add(total.with_commas().pad_start(11)) }
+    text.add("{correlation.to_fixed(4).pad_start(13)}  {bar(correlation / strongest)}\n")
+  }
+
+  text
+}
+
+// Draws a value from -1 to 1, to the left or the right of an axis.
+fn bar(value: F64) -> Text {
+  marks = "#".repeat((value.abs() * F64(longest_bar)).round().to_int_clamped(0, longest_bar))
+  if value < 0.0 { "{marks.pad_start(longest_bar)}|" } else { "{" ".repeat(longest_bar)}|{marks}" }
+}
+
 pub fn map(image: Image) -> Text {
   border = "      +{"-".repeat(2 * half_width + 1)}+\n"
-  var text =
-    "The map, with north up and east to the left. \"{shades}\" runs from 0 to 1.\n\n{border}"
+  var text = "All of the pairs together make a map, with north up and east to the left.\n"
+  text.add("Its shades \"{shades}\" run from 0 to 1.\n\n{border}")
   for down in 0..=2 * half_width by arcminutes_per_line {
     text.add("{tick(half_width - down).pad_start(5)} |")
     for across in 0..=2 * half_width { text.push(shade(brightest_in_cell(image, down, across))) }

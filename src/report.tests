@@ -1,12 +1,46 @@
-import ./telescope { Position }
+import vectors { Vec3 }
+import ./correlator { Count }
+import ./observation { PairCounts }
+import ./signs { Signs }
+import ./telescope { Pair, Position }
 
 fn spot_at(east: F64, north: F64) -> Image {
   Image.drawn_by(4, position => if position == (Position { east, north }) { 1.0 } else { -0.1 })
 }
 
+fn snapshot_of(disagreed: fn(Int) -> Size) -> Snapshot {
+  counts =
+    List.filled_by(20, k => Count { lag: 90 + k, compared: 6000, disagreed: disagreed(90 + k) })
+  Snapshot {
+    index: 0,
+    hours: 0.0,
+    streams: [Signs.new([0b110], 64), Signs.new([u64.max_value()], 64)],
+    pairs: [PairCounts { pair: Pair { first: 0, second: 1 }, baseline: Vec3.zero(), counts }],
+  }
+}
+
+test "signs are shown in the order that they were heard" {
+  expect first_signs(snapshot_of(_ => 0))
+    .ends_with("  antenna 0  +--{"+".repeat(61)}\n  antenna 1  {"-".repeat(64)}\n")
+}
+
+test "the middle lags are plotted against the strongest" {
+  plot =
+    first_counts(snapshot_of(lag => if lag == 100 { 0 } else if lag == 101 { 4000 } else { 3000 }))
+  lines = plot.lines()[4..]
+  expect lines.size == 15
+  expect lines[0] == "     93      6,000      3,000       0.0000                  |"
+  expect lines[7] == "    100      6,000          0       1.0000                  |################"
+  expect lines[8] == "    101      6,000      4,000      -0.5000          ########|"
+}
+
+test "counts with no correlation at all have no bars" {
+  expect not first_counts(snapshot_of(_ => 3000)).contains("#")
+}
+
 test "a spot is drawn beside its own ticks" {
   lines = map(spot_at(20.0, -10.0)).lines().map(line => "{line}")
-  drawn = lines[2..].filter(line => line.contains("@"))
+  drawn = lines[3..].filter(line => line.contains("@"))
   expect drawn == [" -10' |{" ".repeat(12)}@{" ".repeat(52)}|"]
   expect lines[lines.size - 1].find_bytes(" 20'") == 17  // The 0 is under the spot.
 }
