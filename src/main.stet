@@ -3,6 +3,7 @@ import cli
 import cores
 import io
 import random
+import ./data_files
 import ./observation { LagCount, Plan, SnapshotCount }
 import ./receivers { Noise }
 import ./report
@@ -25,9 +26,12 @@ data Options {
   plant: List<Source>,            // plant your own source, at offsets from -30 to 30 arcminutes
   seed: u64 = 1,                  // chooses the sky and the noise
   threads: ThreadCount?,          // use at most this many threads
+  data: cli.File?,                // save each snapshot's signs and counts in this folder
 }
 
-Options is cli.Cli { plant as "--plant EAST,NORTH,BRIGHTNESS" }
+Options is cli.Cli {
+  plant as "--plant EAST,NORTH,BRIGHTNESS", data as "--data FOLDER"
+}
 
 fn Options.plan(self) -> Plan {
   if not observation.is_long_enough(@samples, @snapshots, @lags) {
@@ -67,8 +71,11 @@ fn Options.planted(self) -> List<Source> {
 fn run(options: Options) {
   (plan, sources) = (options.plan(), options.planted())
   if options.threads is some(most) { cores.at_most(most) }
+  data_folder = options.data?.path()
+  if data_folder is some(folder) { io.make_folders(folder) }
   var sections: List<Text> = [report.summary(plan)]
   image = observation.observe(plan, sources, pixels_per_arcminute, snapshot => {
+    if data_folder is some(folder) { data_files.save(folder, snapshot) }
     if snapshot.index == 0 {
       sections.push(report.first_signs(snapshot))
       sections.push(report.first_counts(snapshot))

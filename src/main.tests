@@ -1,5 +1,5 @@
 // These tests run the real main on a simulated machine.
-import server/scenarios { CommandResult, run_command }
+import server/scenarios { CommandResult, read_file, run_command, write_file }
 
 const small = "--antennas 4 --samples 8000 --snapshots 4 --lags 16"
 
@@ -21,6 +21,26 @@ test "an empty sky shows only noise" with scenarios {
     expect output.ends_with(
       "(noise or a sidelobe)\n\nFound 0 of 0 sources to within the resolution.\n"
     )
+  })
+}
+
+test "--data saves every snapshot's signs and counts" with scenarios {
+  with_tool(() => {
+    expect run_command("{small} --sources 1 --data saved").exit_code == 0
+    signs = read_file("saved/signs-003.txt") else ""
+    expect signs.lines().map(line => line.size) == [2000; 4]
+    counts = read_file("saved/counts-003.csv") else ""
+    expect counts.starts_with("first,second,lag,compared,disagreed\n0,1,")
+    expect counts.lines().size == 1 + 6 * 16
+    expect read_file("saved/counts-004.csv") is none
+  })
+}
+
+test "data that can't be saved is reported, and exits with 1" with scenarios {
+  with_tool(() => {
+    write_file("taken", "")
+    expect run_command("{small} --data taken")
+      == CommandResult { exit_code: 1, stderr: "skymap: \"taken\": it isn't a folder\n" }
   })
 }
 

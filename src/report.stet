@@ -28,12 +28,7 @@ pub fn summary(plan: Plan) -> Text {
 pub fn first_signs(snapshot: Snapshot) -> Text {
   var text = "Alone, each antenna's signs look like coin tosses.\n\n"
   for antenna, stream in snapshot.streams.first_items(antennas_shown) {
-    text.add("  antenna {antenna}  ")
-    for at in 0..signs_shown {
-      text.push(if stream.is_negative(at) { '-' } else { '+' })
-    }
-
-    text.add("\n")
+    text.add("  antenna {antenna}  {stream.spell(signs_shown)}\n")
   }
 
   text

@@ -24,6 +24,18 @@ pub fn Signs.is_negative(self, at: Size) -> Bool {
   (@words[at / word_bits] >> (at % word_bits)) & 1 == 1
 }
 
+// Writes the first `count` samples as + and -.
+pub fn Signs.spell(self, count: Size) -> Text {
+  require count <= @size
+
+  var text = ""
+  for at in 0..count {
+    text.push(if @is_negative(at) { '-' } else { '+' })
+  }
+
+  text
+}
+
 // Returns the 64 samples that begin at any sample.
 pub inline fn Signs.word_from(self, at: Size) -> u64 {
   require at < @size
