@@ -5,6 +5,7 @@ import io
 import random
 import ./data_files
 import ./observation { LagCount, Plan, SnapshotCount }
+import ./picture
 import ./receivers { Noise }
 import ./report
 import ./sky { Source }
@@ -26,6 +27,7 @@ data Options {
   plant: List<Source>,            // plant your own source, at offsets from -30 to 30 arcminutes
   seed: u64 = 1,                  // chooses the sky and the noise
   threads: ThreadCount?,          // use at most this many threads
+  out: cli.File?,                 // save the map as a PNG picture
   data: cli.File?,                // save each snapshot's signs and counts in this folder
 }
 
@@ -84,6 +86,7 @@ fn run(options: Options) {
 
   sections.push(report.map(image))
   sections.push(report.findings(image, sources, plan.telescope.resolution()))
+  if options.out is some(file) { io.save(file.path(), picture.draw(image, sources)) }
   io.write_stdout(sections.join("\n"))
 }
 

@@ -44,6 +44,15 @@ test "data that can't be saved is reported, and exits with 1" with scenarios {
   })
 }
 
+test "a picture that can't be saved is reported, and exits with 1" with scenarios {
+  with_tool(() => {
+    expect run_command("{small} --sources 1 --out missing/map.png") == CommandResult {
+      exit_code: 1,
+      stderr: "skymap: \"missing/map.png\": no such file or folder\n",
+    }
+  })
+}
+
 table Mistake    | arguments: Str                          | message: Str {
   one_antenna    | "--antennas 1"                          | "--antennas must be at least 2"
   no_snapshots   | "--snapshots 0"                         | "--snapshots must be at least 1"

@@ -1,0 +1,67 @@
+// Writes PNG files that have a palette. The pixels are stored without compression.
+import crc
+
+pub type Color = [u8; 3]
+
+const signature: [u8] = [0x89, 'P', 'N', 'G', '\r', '\n', 0x1a, '\n']
+const largest_stored_block = 0xffff
+const adler_modulus = 65_521
+
+// `pixels` has an index into the palette for each pixel, a row at a time from the top.
+pub fn encode(width: Size, palette: [Color], pixels: [u8]) -> List<u8> {
+  require width > 0, pixels.size > 0, pixels.size % width == 0, 1 <= palette.size <= 256
+
+  var header = List<u8>()
+  header.put_be32(u32(width))
+  header.put_be32(u32(pixels.size / width))
+  header.extend([8, 3, 0, 0, 0])  // This says 8 bits to a pixel, a palette, and no interlacing.
+
+  var colors = List<u8>(), rows = List<u8>()
+  for color in palette { colors.extend(color) }
+  for row in pixels.chunks(width) {
+    rows.push(0)  // The row isn't filtered.
+    rows.extend(row)
+  }
+
+  concat([
+    signature,
+    chunk("IHDR", header),
+    chunk("PLTE", colors),
+    chunk("IDAT", zlib_stored(rows)),
+    chunk("IEND", []),
+  ])
+}
+
+fn chunk(kind: Str, body: [u8]) -> List<u8> {
+  var out = List<u8>()
+  out.put_be32(u32(body.size))
+  out.extend(kind)
+  out.extend(body)
+  out.put_be32(crc.crc32(0, out[4..]))
+  out
+}
+
+fn zlib_stored(bytes: [u8]) -> List<u8> {
+  var out: List<u8> = [0x78, 0x01]
+  for start in 0..bytes.size by largest_stored_block {
+    block = bytes[start..].first_items(largest_stored_block)
+    is_last = start + block.size == bytes.size
+    out.push(u8(is_last))
+    out.put_le16(u16(block.size))
+    out.put_le16(~u16(block.size))
+    out.extend(block)
+  }
+
+  out.put_be32(adler32(bytes))
+  out
+}
+
+fn adler32(bytes: [u8]) -> u32 {
+  var low = 1, high = 0
+  for byte in bytes {
+    low = (low + byte) % adler_modulus
+    high = (high + low) % adler_modulus
+  }
+
+  u32((high << 16) + low)
+}
