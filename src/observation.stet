@@ -46,7 +46,8 @@ pub fn observe<E>(
   inspect: fn(Snapshot) fails E,
 ) -> Image {
   var image = Image.new(scale), seeds = random.new(plan.seed)
-  for index, samples in split(plan.samples, plan.snapshots) {
+  for index in 0..plan.snapshots {
+    samples = share(plan.samples, plan.snapshots, index)
     hours = hours_observed * ((F64(index) + 0.5) / F64(plan.snapshots) - 0.5)
     places = plan.telescope.places(hours)
     streams = listen(places, sources, plan.noise, samples, seeds.next())
@@ -63,21 +64,25 @@ pub fn observe<E>(
   image
 }
 
-// Returns how many samples each snapshot takes.
-fn split(samples: Size, snapshots: SnapshotCount) -> List<Size> {
-  // Every sample is taken, and they're shared as evenly as they can be.
-  claim result.size == snapshots and result.sum() == samples
-  claim every share in result { samples / snapshots <= share <= samples / snapshots + 1 }
+// Returns how many of the samples one snapshot takes. The earlier ones take what's left over.
+fn share(samples: Size, snapshots: SnapshotCount, index: Int) -> Int {
+  claim samples / snapshots <= result <= samples / snapshots + 1
 
-  (least, extra) = (samples / snapshots, samples % snapshots)
-  var shares = List<Size>()
-  for index in 0..snapshots {
-    invariant shares.sum() == index * least + min(index, extra)
+  samples / snapshots + Int(index < samples % snapshots)
+}
 
-    shares.push(least + Int(index < extra))
-  }
+pub proof fn shares_add_up(samples: Size, snapshots: SnapshotCount) {
+  claim range_list(0, snapshots).sum(index => share(samples, snapshots, index)) == samples
 
-  shares
+  first_shares(samples, snapshots, snapshots)
+}
+
+proof fn first_shares(samples: Size, snapshots: SnapshotCount, count: Int) {
+  require count >= 0
+  claim range_list(0, count).sum(index => share(samples, snapshots, index))
+    == count * (samples / snapshots) + min(count, samples % snapshots)
+
+  if count > 0 { first_shares(samples, snapshots, count - 1) }
 }
 
 // The lags follow the field across the sky: the middle one is the delay of the field's center.

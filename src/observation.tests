@@ -76,3 +76,15 @@ test "the shortest snapshots leave samples to compare at every lag" {
     expect snapshot.pairs.all(counted => counted.counts.all(count => count.compared > 0))
   })
 }
+
+type Enough {}
+
+test "a trillion snapshots begin at once, with no memory set aside for each" {
+  plan = Plan {
+    ..small_plan(1.0, 6, antennas: 2),
+    samples: 1000 * 1_000_000_000_000,
+    snapshots: 1_000_000_000_000,
+  }
+
+  expect observe(plan, [], 1, snapshot => if snapshot.index == 1 { fail Enough {} }) fails Enough {}
+}
