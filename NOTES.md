@@ -15,3 +15,21 @@
 5. A source that's half as bright looks about half as bright, although only signs were kept.
 6. The picture is made from the counts and the array's geometry alone, and never from what was
    planted.
+
+## Other rules that a user would notice
+- At lag L, sample i of the first antenna is compared with sample i + L of the second. Samples with
+  no partner in the same snapshot are left out, so the number compared depends on the lag.
+- A pair's lags are centered on the delay of the middle of the field, so they move as the Earth turns.
+- Each snapshot needs at least 501 more samples than there are lags, since light can take almost
+  that many to cross the array. There are at least 16 lags, so that they cover the whole field.
+- Nothing has an upper limit but the machine's time and memory. One snapshot is in memory at a time.
+- A voltage of exactly zero counts as positive.
+- The same options give the same output. The seed is 1 unless it's given.
+- Invented sources fade from 1 to 0.4, and are at least 14 arcminutes apart unless the sky is crowded.
+- `--sources` and `--plant` can't be mixed, and a run with no sources and no noise is refused.
+- The map's brightest pixel is 1, even if it's only noise.
+- The report lists one more peak than there are sources. A source is found if one of those is within
+  the resolution of it, and a peak stands for only one source. Not finding one isn't an error.
+- `--data` writes signs-NNN.txt, with a line of + and - for each antenna, and counts-NNN.csv, for each
+  snapshot. It replaces files of those names, and leaves any others from an earlier run.
+- The exit code is 2 for a mistake on the command line, and 1 if output can't be written.
