@@ -70,13 +70,7 @@ pub fn Telescope.pairs(self) -> List<Pair> {
   for first in 0..@size() {
     invariant every pair in pairs { pair.first < first }
 
-    for second in first + 1..@size() {
-      invariant every pair in pairs {
-        pair.first < first or (pair.first == first and pair.second < second)
-      }
-
-      pairs.push(Pair { first, second })
-    }
+    for second in first + 1..@size() { pairs.push(Pair { first, second }) }
   }
 
   pairs
