@@ -1,0 +1,47 @@
+import random { Rng }
+
+fn any_kernel(edit rng: Rng) -> Kernel {
+  var kernel = [F32(0); kernel_size]
+  for edit weight in kernel { weight = F32(rng.normal() / 7.0) }
+  kernel
+}
+
+// The plain version, in F64s.
+fn plain_sample(waves: [List<F32>], kernels: [Kernel], at: Size) -> F64 {
+  var sum = 0.0
+  for i, wave in waves {
+    for j, weight in kernels[i] { sum += F64(weight) * F64(wave[at + j]) }
+  }
+
+  sum
+}
+
+// Nine waves in two mixes need more responses than there are lanes.
+test "every sample of a mix is the sum of its filtered waves" {
+  count = each(0, 1, 9)
+  var rng = random.new(count), waves = List<List<F32>>(), kernels = List<Kernel>()
+  var blocks = List.filled(count, Block.new()), mixes = [Block.new(); 2]
+  for edit block in blocks {
+    var wave = List<F32>()
+    for _ in 0..block_samples + kernel_size { wave.push(F32(rng.normal())) }
+    block.analyze(wave)
+    waves.push(wave)
+    kernels.extend([any_kernel(edit rng), any_kernel(edit rng)])
+  }
+
+  found = responses(kernels, edit mixes[0])
+  mix(blocks, found[..count], found[count..], edit mixes)
+  for m in 0..2 {
+    mixes[m].synthesize()
+    var positions = List<Int>()
+    mixes[m].each_row((at, row) => {
+      positions.push(at)
+      for k, sample in row {
+        expected = plain_sample(waves, kernels[m * count..][..count], at + k)
+        expect F64(sample).is_near(expected, 1.5e-6 * F64(count).sqrt())
+      }
+    })
+
+    expect positions.sorted() == List.filled_by(block_samples / 16, i => 16 * i)
+  }
+}
