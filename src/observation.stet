@@ -50,7 +50,7 @@ pub fn observe<E>(
     samples = share(plan.samples, plan.snapshots, index)
     hours = hours_observed * ((F64(index) + 0.5) / F64(plan.snapshots) - 0.5)
     places = plan.telescope.places(hours)
-    streams = listen(places, sources, plan.noise, samples, seeds.next())
+    streams = listen(places, sources, plan.noise, samples, seeds.next(), 4)
     pairs =
       parallel.map(plan.telescope.pairs(), pair => count_pair(pair, places, streams, plan.lags))
     image.add(parallel.map(pairs, counted => {

@@ -3,11 +3,22 @@
 // Each source sends out its own white Gaussian noise. An antenna hears it through a filter that
 // limits it to the band, delays it by any fraction of a sample, and turns its phase as mixing down
 // from the sky's frequency would. The receiver then adds Gaussian noise that nobody else shares.
+//
+// A voltage is defined as a sum of F32s in a fixed order, which `exact_voltage` works out. That's
+// slow, and only the sign is wanted. So voltages are estimated a block at a time, and the exact one
+// is worked out only where the estimate is too near zero to trust, about once in 100,000 samples.
+import hint
+import masks
 import math { pi, tau }
-import random { Rng }
-import ./signs { Signs, pack, word_bits }
+import parallel
+import random
+import cpu/simd512
+import ./convolution { Block, Kernel, Response, block_samples, kernel_size }
+import ./normals { Normals, Scratch }
+import ./signs { Signs, straddle, word_bits }
 import ./sky { Source }
 import ./telescope { SkyVector, band_center, delay, longest_delay, oscillator }
+import ./ziggurat { point_error }
 
 const taps = 32
 
@@ -17,73 +28,241 @@ const filter_width = 0.4
 // How far before or after a moment any antenna's filter reads a source's wave.
 const margin = longest_delay / 2 + taps
 
-// Voltages are made a block at a time, so that only their signs are ever all in memory.
-const default_block_words = 256
+const block_words = block_samples / word_bits
 
 pub type Noise = F64 where it >= 0.0 and it.is_finite(), "must be a number that's 0 or more"
 
-// `wave` has a source's voltages for the current block, and `margin` more on each side.
-type Emitter { rng: Rng, wave: List<F32> }
+// How many threads can work on one snapshot.
+pub type CrewCount = Size where it >= 1
 
-// The way from one source to one antenna. The block's sample t is the weighted sum of the wave's
-// voltages from `start + t` on.
+// The way from one source to one antenna. Sample t is the weighted sum of the wave's voltages from
+// `start + t` on.
 type Filter { start: Size, weights: [F32; taps] }
 
-// It has a filter for each source.
-type Receiver { rng: Rng, noise_volts: F32, filters: List<Filter>, words: List<u64> }
+// It has a filter and a response for each source. Blocks keep time with the sources' waves, so its
+// sample 0 is `lead` samples into the first block. An estimate within `tolerance` of zero isn't
+// trusted. `last_word` ended the previous block, and `words` has the signs that haven't been taken.
+type Receiver {
+  hiss: Normals,
+  noise_volts: F32,
+  tolerance: F32,
+  lead: Size,
+  filters: List<Filter>,
+  responses: List<Response>,
+  last_word: u64 = 0,
+  words: List<u64> = [],
+}
 
-// Returns a stream for each of the antennas' places. Every source and receiver draws from its own
-// generator, so the streams don't depend on which thread makes them.
+// One thread's working memory.
+type Crew { mixes: [Block; 2], scratch: Scratch }
+
+// The whole array during one snapshot. `blocks` has each source's latest block, and `heard` counts
+// the blocks so far.
+pub type Listener {
+  waves: List<Normals>,
+  blocks: List<Block>,
+  receivers: List<Receiver>,
+  crews: List<Crew>,
+  heard: Size = 0,
+}
+
+// Returns a stream for each of the antennas' places.
 pub fn listen(
   places: [SkyVector],
   sources: [Source],
   noise: Noise,
   samples: Size,
   seed: u64,
-  block_words: Size = default_block_words,
+  crews: CrewCount = 1,
 ) -> List<Signs> {
-  require block_words > 0
+  var listener = Listener.new(places, sources, noise, seed, crews)
+  listener.hear_words(places.size, samples)
+}
 
-  // Signs don't depend on the scale, and this one keeps any power within an F32's range.
-  var loudest = max(noise, F64.smallest_normal())
-  for source in sources { loudest = max(loudest, source.brightness) }
-
-  var emitters = List.filled_by(sources.size, i => Emitter.new(random.stream(seed, i)))
-  var receivers = List.filled_by(places.size, i => Receiver {
-    rng: random.stream(seed, sources.size + i),
-    noise_volts: F32((noise / loudest).sqrt()),
-    filters: sources.map(source => {
-      Filter.new(delay(places[i], source.position.direction()), source.brightness / loudest)
-    }),
-    words: [],
-  })
-
+fn Listener.hear_words(edit self, antennas: Size, samples: Size) -> List<Signs> {
   words = samples.ceil_div(word_bits)
-  for done in 0..words by block_words {
-    count = min(block_words, words - done)
-    emitters.parallel_each((_, edit emitter) => emitter.advance(count * word_bits))
-    receivers.parallel_each((_, edit receiver) => receiver.hear(emitters, count))
+  while @receivers.any(receiver => receiver.words.size < words) { @hear_block() }
+  List.filled_by(antennas, i => Signs.new(copy @receivers[i].words[..words], samples))
+}
+
+// Every source and receiver draws from its own generator, so the streams don't depend on which
+// thread makes them.
+pub fn Listener.new(
+  places: [SkyVector],
+  sources: [Source],
+  noise: Noise,
+  seed: u64,
+  crews: CrewCount,
+) -> Listener {
+  // Signs don't depend on the scale, and this one keeps any power within an F32's range.
+  var loudest = max(noise, F64.smallest_normal()), power = 0.0
+  for source in sources { loudest = max(loudest, source.brightness) }
+  for source in sources { power += source.brightness / loudest }
+
+  var listener = Listener {
+    waves: List.filled_by(sources.size, i => Normals.new(random.stream(seed, i))),
+    blocks: List.filled(sources.size, Block.new()),
+    receivers: [],
+    crews: List.filled(min(crews, max(places.size, 1)), Crew {
+      mixes: [Block.new(); 2],
+      scratch: Scratch.new(),
+    }),
   }
 
-  var streams = List<Signs>()
-  for receiver in take receivers { streams.push(Signs.new(receiver.words, samples)) }
-  streams
+  noise_volts = (noise / loudest).sqrt()
+  for i, place in places {
+    filters = sources.map(source => {
+      Filter.new(delay(place, source.position.direction()), source.brightness / loudest)
+    })
+
+    lead = filters.map(filter => filter.start).min() else 0
+    listener.receivers.push(Receiver {
+      hiss: Normals.new(random.stream(seed, sources.size + i), silence: lead),
+      noise_volts: F32(noise_volts),
+      tolerance: tolerance(noise_volts, power.sqrt(), sources.size),
+      lead,
+      responses: convolution.responses(
+        filters.map(filter => filter.kernel(lead)),
+        edit listener.crews[0].mixes[0],
+      ),
+      filters,
+    })
+  }
+
+  listener
 }
 
-fn Emitter.new(take rng: Rng) -> Emitter {
-  var emitter = Emitter { rng, wave: [] }
-  emitter.emit(2 * margin)
-  emitter
+// Returns how far an estimate that's near zero could be from the exact voltage. The noise's part is
+// a strict bound. The signal's is rounding, which wanders further the more terms there are, and
+// this is over 30 times its standard deviation.
+fn tolerance(noise_volts: F64, signal_volts: F64, sources: Size) -> F32 {
+  2.0 * point_error * F32(noise_volts) + F32(1e-6 * signal_volts * F64(taps * sources + 100).sqrt())
 }
 
-// Moves on to the next block, whose wave begins with the end of this one's.
-fn Emitter.advance(edit self, samples: Size) {
-  @wave.remove_range(0, @wave.size - 2 * margin)
-  @emit(samples)
+// Adds a block's signs to each receiver's words.
+pub fn Listener.hear_block(edit self) {
+  edit waves = @waves
+  edit blocks = @blocks
+  edit receivers = @receivers
+  edit crews = @crews
+  waves_each = max(waves.size.ceil_div(crews.size), 1)
+  parallel.each_index(waves.size.ceil_div(waves_each), k => {
+    crews[k].emit(edit waves.chunk_up_to(k, waves_each), edit blocks.chunk_up_to(k, waves_each))
+  })
+
+  (first, receivers_each) = (@heard * block_samples, max(receivers.size.ceil_div(crews.size), 1))
+  parallel.each_index(receivers.size.ceil_div(receivers_each), k => {
+    crews[k].receive(edit receivers.chunk_up_to(k, receivers_each), waves, blocks, first)
+  })
+
+  @heard += 1
 }
 
-fn Emitter.emit(edit self, samples: Size) {
-  for _ in 0..samples { @wave.push(F32(@rng.normal())) }
+fn Crew.emit(edit self, edit waves: [Normals], edit blocks: [Block]) {
+  for i, edit wave in waves {
+    wave.read(block_samples + kernel_size, block_samples, edit @scratch)
+    blocks[i].analyze(@scratch.numbers[..block_samples + kernel_size])
+  }
+}
+
+// The block begins `first` samples into the waves.
+fn Crew.receive(
+  edit self,
+  edit receivers: [Receiver],
+  waves: [Normals],
+  blocks: [Block],
+  first: Size,
+) {
+  for i in 0..receivers.size {
+    if i % 2 == 0 {
+      partner = min(i + 1, receivers.size - 1)
+      convolution.mix(blocks, receivers[i].responses, receivers[partner].responses, edit @mixes)
+    }
+
+    edit receiver = receivers[i]
+    @mixes[i % 2].synthesize()
+    receiver.hiss.read(block_samples, block_samples, edit @scratch)
+    receiver.keep_signs(@mixes[i % 2], @scratch.numbers[..block_samples], waves, first)
+  }
+}
+
+simd fn Receiver.keep_signs(edit self, signal: Block, hiss: [F32], waves: [Normals], first: Size) {
+  require hiss.size == block_samples
+
+  simd512.enable()
+
+  // The block's signs come after the previous block's last word.
+  var bytes = [u8(0); 8 + block_samples / 8], nearest = [F32.infinity(); 16]
+  bytes.store_le64(0, @last_word)
+  noise_volts = @noise_volts
+  signal.each_row((at, row) => {
+    var voltages = [F32(0); 16]
+    for k in 0..16 { voltages[k] = noise_volts.mul_add(hiss[at + k], row[k]) }
+    for k in 0..16 {
+      nearest[k] = if voltages[k].abs() < nearest[k] { voltages[k].abs() } else { nearest[k] }
+    }
+
+    bytes.store_le16(8 + at / 8, signs.pack(voltages))
+  })
+
+  if masks.bitmask_x16(k => nearest[k] < @tolerance) != 0 {
+    for at in @close_calls(signal, hiss) {
+      if first + at < @lead { continue }
+      bit = u8(1) << (at % 8)
+      is_negative = @exact_voltage(waves, first + at - @lead) < 0.0
+      bytes[8 + at / 8] = (bytes[8 + at / 8] & ~bit) | if is_negative { bit } else { 0 }
+    }
+  }
+
+  @last_word = bytes.load_le64(8 * block_words)
+  shift = @lead % word_bits
+  for i in (if first == 0 { @lead / word_bits + 1 } else { 0 })..block_words {
+    @words.push(straddle(bytes.load_le64(8 * i), bytes.load_le64(8 * i + 8), shift))
+  }
+}
+
+// Returns where in the block the estimates are too near zero to trust.
+simd fn Receiver.close_calls(self, signal: Block, hiss: [F32]) -> List<Size> {
+  require hiss.size == block_samples
+
+  simd512.enable()
+  var found = List<Size>()
+  signal.each_row((at, row) => {
+    list_bits(
+      masks.bitmask_x16(k => @noise_volts.mul_add(hiss[at + k], row[k]).abs() < @tolerance),
+      at,
+      edit found,
+    )
+  })
+
+  found
+}
+
+inline fn list_bits(mask: u16, first: Size, edit found: List<Size>) {
+  if mask == 0 { return }
+  hint.cold_path()
+  for k in 0..16 {
+    if (mask >> k) & 1 == 1 { found.push(first + k) }
+  }
+}
+
+// The sample has to be in the latest block.
+fn Receiver.exact_voltage(self, waves: [Normals], sample: Size) -> F32 {
+  var hiss = @hiss.replay(sample)
+  var volts = @noise_volts * F32(hiss.normal())
+  for i, filter in @filters {
+    var wave = waves[i].replay(filter.start + sample)
+    for weight in filter.weights { volts = weight.mul_add(F32(wave.normal()), volts) }
+  }
+
+  volts
+}
+
+// An antenna's delays to any two sources in the field differ by under 7 samples, so this fits.
+fn Filter.kernel(self, lead: Size) -> Kernel {
+  var kernel = [F32(0); kernel_size]
+  kernel[@start - lead..][..taps].copy_from(@weights)
+  kernel
 }
 
 // Returns the filter that turns white noise of power 1 into a signal of this delay and power. It's
@@ -108,24 +287,4 @@ fn Filter.new(late_by: F64, power: F64) -> Filter {
 
 fn sinc(x: F64) -> F64 {
   if x == 0.0 { 1.0 } else { (pi * x).sin() / (pi * x) }
-}
-
-// Most of a run's time goes here. A word's 64 voltages stay in vector registers through every tap
-// of every filter.
-simd fn Receiver.hear(edit self, emitters: [Emitter], words: Size) {
-  var hiss = [F32(0); word_bits]
-  for word in 0..words {
-    for edit volts in hiss { volts = F32(@rng.normal()) }
-    var voltages = [F32(0); word_bits]
-    for k in 0..word_bits { voltages[k] = @noise_volts * hiss[k] }
-    for i, filter in @filters {
-      wave = emitters[i].wave[filter.start + word * word_bits..][..word_bits + taps - 1]
-      for j in 0..taps {
-        weight = filter.weights[j]
-        for k in 0..word_bits { voltages[k] = weight.mul_add(wave[j + k], voltages[k]) }
-      }
-    }
-
-    @words.push(pack(voltages))
-  }
 }

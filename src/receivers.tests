@@ -1,6 +1,6 @@
 import vectors { Vec3 }
 import ./correlator { Lags, correlate }
-import ./telescope { field_center }
+import ./telescope { Position, Telescope, field_center }
 
 const one_source = [Source { position: field_center, brightness: 1.0 }]
 
@@ -48,9 +48,127 @@ test "receivers share none of their noise, and half of their signs are negative"
   expect F64(negatives).is_near(10_000.0, 250.0)
 }
 
+// The plain version, which works out every voltage, straight from the generators.
+fn plain_voltages(
+  places: [SkyVector],
+  sources: [Source],
+  noise: Noise,
+  samples: Size,
+  seed: u64,
+) -> List<List<F32>> {
+  var loudest = max(noise, F64.smallest_normal())
+  for source in sources { loudest = max(loudest, source.brightness) }
+  waves = List.filled_by(sources.size, i => plain_normals(seed, i, samples + 2 * margin))
+  List.filled_by(places.size, antenna => {
+    var voltages = plain_normals(seed, sources.size + antenna, samples)
+    for edit volts in voltages { volts *= F32((noise / loudest).sqrt()) }
+    for i, source in sources {
+      filter =
+        Filter.new(delay(places[antenna], source.position.direction()), source.brightness / loudest)
+      for t, edit volts in voltages {
+        for j, weight in filter.weights {
+          volts = weight.mul_add(waves[i][filter.start + t + j], volts)
+        }
+      }
+    }
+
+    voltages
+  })
+}
+
+fn plain_normals(seed: u64, stream: Int, count: Size) -> List<F32> {
+  var rng = random.stream(seed, stream), numbers = List<F32>()
+  for _ in 0..count { numbers.push(F32(rng.normal())) }
+  numbers
+}
+
+fn expect_signs_of(voltages: [List<F32>], streams: [Signs]) {
+  expect streams.map(stream => stream.size) == voltages.map(heard => heard.size)
+  for i, stream in streams {
+    for t, volts in voltages[i] { expect stream.is_negative(t) == (volts < 0.0) }
+  }
+}
+
+fn any_sky(count: Size, seed: u64) -> List<Source> {
+  var rng = random.new(seed)
+  sky.invent(count, edit rng)
+}
+
 test "the streams have no seams between blocks" {
   places = late_by([-250.4, 17.5, 250.4])
-  streams = listen(places, one_source, 0.5, 1001, 5, block_words: each(1, 3))
-  expect streams == listen(places, one_source, 0.5, 1001, 5)
-  expect streams.all(stream => stream.size == 1001)
+  samples = each(1001, block_samples - 17, 3 * block_samples + 1)
+  expect_signs_of(
+    plain_voltages(places, one_source, 0.5, samples, 5),
+    listen(places, one_source, 0.5, samples, 5, crews: each(1, 2, 5)),
+  )
+}
+
+type Few = Int where 0 <= it <= 3
+type ShortListen = Int where 0 <= it <= 900
+
+test "any array and sky give the plain version's signs" (
+  antennas: Few,
+  count: Few,
+  noise: u8,
+  samples: ShortListen,
+  hours: i8,
+  seed: u64,
+) {
+  places = Telescope.new(antennas + 2).places(F64(hours) / 21.0)
+  (sources, power) = (any_sky(count, seed), F64(noise).powi(2) + F64(Int(count == 0)))
+  expect_signs_of(
+    plain_voltages(places, sources, power, samples, seed),
+    listen(places, sources, power, samples, seed),
+  )
+}
+
+test "sources in opposite corners fit in one kernel, at the array's furthest antennas" {
+  places = [-176.9, 176.9].map(x => Vec3 { x, y: x, z: 0.0 })
+  sources =
+    [-30.0, 30.0].map(east => Source { position: Position { east, north: east }, brightness: 1.0 })
+  expect_signs_of(
+    plain_voltages(places, sources, 1.0, 600, 6),
+    listen(places, sources, 1.0, 600, 6),
+  )
+}
+
+// The estimates here are made wrong, by louder sources, but by less than the tolerance.
+test "a close call is settled by the exact voltage, anywhere in a block" {
+  (places, sources) = (late_by([-250.4, 250.4]), any_sky(2, 7))
+  var listener = Listener.new(places, sources, 0.5, 7, 1)
+  for edit receiver in listener.receivers {
+    receiver.tolerance = 0.05
+    receiver.responses = convolution.responses(
+      receiver.filters.map(filter => filter.louder(1.005).kernel(receiver.lead)),
+      edit listener.crews[0].mixes[0],
+    )
+  }
+
+  expect_signs_of(plain_voltages(places, sources, 0.5, 14_000, 7), listener.hear_words(2, 14_000))
+}
+
+fn Filter.louder(self, gain: F32) -> Filter {
+  var louder = self
+  for edit weight in louder.weights { weight *= gain }
+  louder
+}
+
+test "estimates are well within the tolerance, and exact voltages are the plain version's" {
+  (count, noise) = each((0, 1.0), (1, 0.0), (5, 1000.0), (12, 20.0), (40, 0.0))
+  (places, sources) = (Telescope.new(2).places(1.0)[1..].list(), any_sky(count, 8))
+  var listener = Listener.new(places, sources, noise, 8, 1)
+  listener.hear_block()
+  (receiver, crew) = (listener.receivers[0], listener.crews[0])
+  expected = plain_voltages(places, sources, noise, block_samples - receiver.lead, 8)[0]
+  crew.mixes[0].each_row((at, row) => {
+    for k in 0..16 {
+      exact = expected.get(at + k - receiver.lead) else continue
+      estimate = receiver.noise_volts.mul_add(crew.scratch.numbers[at + k], row[k])
+      if exact.abs() < 0.5 { expect estimate.is_near(exact, receiver.tolerance / 5.0) }
+    }
+  })
+
+  for t in 0..expected.size by 499 {
+    expect receiver.exact_voltage(listener.waves, t) == expected[t]
+  }
 }

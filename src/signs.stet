@@ -1,4 +1,5 @@
 // A stream of one-bit samples, packed into words.
+import masks
 
 pub const word_bits = 64
 
@@ -53,14 +54,7 @@ pub inline fn straddle(low: u64, high: u64, shift: Shift) -> u64 {
   (low >> shift) | ((high <<% 1) <<% (63 - shift))
 }
 
-// Keeps only the sign of each of 64 voltages.
-pub inline fn pack(voltages: [F32; word_bits]) -> u64 {
-  var word: u64 = 0
-  for k in 0..word_bits {
-    word |= if voltages[k] < 0.0 { u64(1) << k } else { 0 }
-  }
-
-  word
-}
+// Keeps only the sign of each of 16 voltages, which makes a quarter of a word.
+pub inline fn pack(voltages: [F32; 16]) -> u16 { masks.bitmask_x16(k => voltages[k] < 0.0) }
 
 spec fn bit(word: u64, at: Int) -> Bool { 0 <= at < 64 and (word >> at) & 1 == 1 }

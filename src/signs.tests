@@ -1,13 +1,13 @@
 test "each negative voltage sets its own bit" {
-  at = each(0..64)
-  var voltages = [F32(0.5); 64]
+  at = each(0..16)
+  var voltages = [F32(0.5); 16]
   voltages[at] = -0.001
-  expect pack(voltages) == u64(1) << at
+  expect pack(voltages) == u16(1) << at
 }
 
 test "zero volts counts as positive" {
-  expect pack([F32(0.0); 64]) == 0
-  expect pack([-F32(0.0); 64]) == 0
+  expect pack([F32(0.0); 16]) == 0
+  expect pack([-F32(0.0); 16]) == 0
 }
 
 test "samples run from the low bit of the first word" {
