@@ -1,15 +1,26 @@
-// Counts how often two streams of signs disagree, at each of many lags.
+// Counts how often pairs of streams of signs disagree, at each of many lags.
 //
 // At lag L, sample i of the first stream is compared with sample i + L of the second. A sample
 // whose partner would be beyond either end of the second stream isn't compared.
-import parallel
-import ./signs { Shift, Signs, straddle, word_bits }
+//
+// Streams are counted as they arrive, a chunk at a time, and then forgotten. Lags are taken eight
+// at a time. The first stream's chunk is copied with delays of 0 to 7 samples, and the second is
+// read from one byte further on for each eight, so the loop that counts never has to shift.
+import cpu/simd512
+import ./signs { straddle, word_bits }
 
-// A chunk of each stream is 8 KB, so both stay in the first-level cache for all of the lags.
-const default_chunk_samples = 1024 * word_bits
+const vector_words = 8
+const vector_bits = vector_words * word_bits
+const lags_at_once = 8
 
-// The chunks are dealt out in at most this many runs, however many threads there are.
-const most_runs = 64
+// A chunk's eight copies take 32 KB, so they stay in the first-level cache for all of its pairs.
+const most_vectors = 64
+
+// One copy of the second stream serves this many lags.
+const lags_per_copy = vector_bits
+
+// `low_bits[n]` has its first n bits set.
+const low_bits: [Vector; vector_bits + 1] = low_bits_table()
 
 // A lag can be as long as any stream, in either direction.
 pub type Lag = Int where -(1 << 56) <= it <= 1 << 56
@@ -19,41 +30,99 @@ pub data Lags { first: Lag, size: Size }
 
 pub data Count { lag: Lag, compared: Size, disagreed: Size }
 
+// Two streams to compare, by their numbers.
+pub data Comparison { first: Size, second: Size, lags: Lags }
+
+// How many samples disagreed at each lag of a comparison, between streams of these sizes.
+pub type Tally { pub readonly comparison: Comparison, sizes: (Size, Size), disagreed: List<Int> }
+
 // The samples of the first stream from `from` up to `to`.
 data Span { from: Size, to: Size } where from <= to
 
-type ChunkSamples = Size where it > 0
+type Vector = [u64; vector_words]
+type ChunkVectors = Int where 1 <= it <= most_vectors
 
-// Returns a count for each lag, in order. The threads share the first stream's chunks, and their
-// totals are whole numbers, so the order in which they're added can't matter.
-pub fn correlate(
-  a: Signs,
-  b: Signs,
-  lags: Lags,
-  chunk_samples: ChunkSamples = default_chunk_samples,
-) -> List<Count> {
-  overlaps = List.filled_by(lags.size, k => overlap(a.size, b.size, lags.first + k))
-  totals = parallel.fold(
-    a.size.ceil_div(chunk_samples),
-    most_runs,
-    List.filled(lags.size, 0),
-    (edit run, chunk) => {
-      for k, whole in overlaps {
-        run[k] += disagreements(a, b, lags.first + k, whole.within_chunk(chunk, chunk_samples))
-      }
-    },
-    (edit run, take later) => {
-      for k, count in later { run[k] += count }
-    },
-  )
+// The part of a stream that has arrived and is still needed. The stream has `size` samples in all.
+type Window { size: Size, first_word: Size = 0, words: List<u64> = [] }
 
+// `rows` has the tallies for each first stream, and the next chunk begins at `position`. Counting
+// a sample can take others from `behind` before it to `ahead` after it.
+pub type Correlator {
+  windows: List<Window>,
+  rows: List<List<Tally>>,
+  behind: Size,
+  ahead: Size,
+  chunk_vectors: ChunkVectors,
+  position: Size = 0,
+}
+
+// Takes the size of each stream.
+pub fn Correlator.new(
+  sizes: [Size],
+  comparisons: [Comparison],
+  chunk_vectors: ChunkVectors = most_vectors,
+) -> Correlator {
+  var rows = List.filled(sizes.size, List<Tally>()), behind = lags_at_once - 1, ahead = 0
+  for comparison in comparisons {
+    lags = comparison.lags
+    rows[comparison.first].push(Tally {
+      comparison,
+      sizes: (sizes[comparison.first], sizes[comparison.second]),
+      disagreed: List.filled(lags.size.round_up(lags_at_once), 0),
+    })
+
+    (behind, ahead) = (max(behind, -lags.first), max(ahead, lags.first + lags.size - 1))
+  }
+
+  Correlator { windows: sizes.map(size => Window { size }), rows, behind, ahead, chunk_vectors }
+}
+
+// Adds the next words of a stream. Bits past its last sample are ignored.
+pub fn Correlator.add(edit self, stream: Size, words: [u64]) {
+  @windows[stream].words.extend(words)
+}
+
+// Whether every sample of every stream has been counted.
+pub fn Correlator.is_finished(self) -> Bool {
+  @windows.all(window => @position >= window.size + lags_at_once - 1)
+}
+
+// Counts every chunk that has fully arrived. The threads share the first streams, and each tally is
+// only ever added to by one of them.
+pub fn Correlator.count(edit self) {
+  chunk_samples = @chunk_vectors * vector_bits
+  while not @is_finished()
+      and @windows.all(window => window.has(@position + chunk_samples + @ahead)) {
+    (windows, position, vectors) = (@windows, @position, @chunk_vectors)
+    @rows.parallel_each(
+      (first, edit row) => count_chunk(edit row, windows[first], windows, position, vectors)
+    )
+    @position += chunk_samples
+    for edit window in @windows { window.forget_before(@position - @behind) }
+  }
+}
+
+// Returns the tallies in order of their first streams, and otherwise as they were given.
+pub fn Correlator.finish(take self) -> List<Tally> {
+  require @is_finished()
+
+  var tallies = List<Tally>()
+  for row in take @rows { tallies.append(row) }
+  tallies
+}
+
+// Returns a count for each lag, in order.
+pub fn Tally.counts(self) -> List<Count> {
+  lags = @comparison.lags
   List.filled_by(lags.size, k => {
-    Count { lag: lags.first + k, compared: overlaps[k].size(), disagreed: totals[k] }
+    compared = overlap(@sizes.0, @sizes.1, lags.first + k).size()
+    Count { lag: lags.first + k, compared, disagreed: @disagreed[k] }
   })
 }
 
 // Returns the samples of the first stream that have a partner in the second.
-fn overlap(a_size: Size, b_size: Size, lag: Lag) -> Span {
+fn overlap(a_size: Size, b_size: Size, lag: Int) -> Span {
+  require -(1 << 56) <= lag
   claim every i: Int {
     (result.from <= i < result.to) == (0 <= i < a_size and 0 <= i + lag < b_size)
   }
@@ -64,55 +133,209 @@ fn overlap(a_size: Size, b_size: Size, lag: Lag) -> Span {
 
 fn Span.size(self) -> Size { @to - @from }
 
-// Returns the part of this span that's in one chunk.
-fn Span.within_chunk(self, chunk: Size, chunk_samples: ChunkSamples) -> Span {
-  // Each sample of the span goes to the one chunk that its position names, and to no other.
-  claim every i: Int {
-    (result.from <= i < result.to) == (@from <= i < @to and i / chunk_samples == chunk)
+// Returns a mask of the span's samples, among the vector's worth that begin at `first`.
+inline fn Span.mask(self, first: Int) -> Vector {
+  tested claim every i in 0..vector_bits {
+    ((result[i / 64] >> (i % 64)) & 1 == 1) == (@from <= first + i < @to)
   }
 
-  from = max(@from, chunk * chunk_samples)
-  Span { from, to: max(from, min(@to, (chunk + 1) * chunk_samples)) }
+  (from, to) = ((@from - first).clamp(0, vector_bits), (@to - first).clamp(0, vector_bits))
+  each_word(k => low_bits[to][k] & ~low_bits[from][k])
 }
 
-// Counts a ragged head, the first stream's whole words, and a ragged tail.
-fn disagreements(a: Signs, b: Signs, lag: Lag, span: Span) -> Int {
-  require span.size() == 0
-    or (span.to <= a.size and 0 <= span.from + lag and span.to + lag <= b.size)
-  tested claim result
-    == range_list(span.from, span.to).count(i => { a.is_negative(i) != b.is_negative(i + lag) })
+// Whether all of the stream's samples before this one have arrived.
+fn Window.has(self, end: Int) -> Bool { (@first_word + @words.size) * word_bits >= min(end, @size) }
 
-  head_end = min(span.from.round_up(word_bits), span.to)
-  words = (span.to - head_end) / word_bits
-  tail_start = head_end + words * word_bits
-  var total = in_part_word(a, b, lag, Span { from: span.from, to: head_end })
-  if words > 0 {
-    total += in_words(
-      a.words[head_end / word_bits..][..words],
-      b.words[(head_end + lag) / word_bits..][..words + 1],
-      (head_end + lag) % word_bits,
-    )
+fn Window.forget_before(edit self, sample: Int) {
+  spent = (sample.floor_div(word_bits) - @first_word).clamp(0, @words.size)
+  @words.remove_range(0, spent)
+  @first_word += spent
+}
+
+// Fills `bytes` with the samples from `from` on. Any that aren't in the window are zeros.
+simd fn Window.copy_to(self, from: Int, edit bytes: [u8]) {
+  simd512.enable()
+  (first, shift) = (from.floor_div(word_bits) - @first_word, from.floor_mod(word_bits))
+  size = bytes.size / 8
+  start = (-first).clamp(0, size)
+  end = (@words.size - 1 - first).clamp(start, size)
+  if start < end {
+    words = @words[first + start..first + end + 1]
+    edit inside = bytes[8 * start..8 * end]
+    for i in 0..end - start {
+      inside.store_le64(8 * i, straddle(words[i], words[i + 1], shift))
+    }
   }
 
-  total + in_part_word(a, b, lag, Span { from: tail_start, to: span.to })
+  for (from_word, to_word) in [(0, start), (end, size)] {
+    for i in from_word..to_word {
+      (low, high) = (@words.get(first + i) else 0, @words.get(first + i + 1) else 0)
+      bytes.store_le64(8 * i, straddle(low, high, shift))
+    }
+  }
 }
 
-fn in_part_word(a: Signs, b: Signs, lag: Lag, span: Span) -> Int {
-  require span.size() < word_bits
-
-  if span.size() == 0 { return 0 }
-  wanted = (u64(1) << span.size()) - 1
-  ((a.word_from(span.from) ^ b.word_from(span.from + lag)) & wanted).count_ones()
-}
-
-// This is the hot loop. With AVX-512 it compares 512 samples in each pass.
-simd fn in_words(a: [u64], b: [u64], shift: Shift) -> Int {
-  require b.size == a.size + 1
-
-  var total = 0
-  for i in 0..a.size {
-    total += (a[i] ^ straddle(b[i], b[i + 1], shift)).count_ones()
+// Adds one chunk to each tally of a first stream. The copy that's delayed by d has the samples from
+// `position - d` on, so each lag's chunks begin at its own remainder, and still leave no gap.
+simd fn count_chunk(
+  edit row: [Tally],
+  first: Window,
+  windows: [Window],
+  position: Size,
+  most: ChunkVectors,
+) {
+  simd512.enable()
+  vectors = min(most, (first.size + lags_at_once - 1 - position).ceil_div(vector_bits))
+  if vectors <= 0 or row.is_empty() { return }
+  var delayed = [[[u64(0); vector_words]; lags_at_once]; most_vectors]
+  var bytes = [u8(0); (most_vectors * vector_bits + lags_per_copy) / 8]
+  copied = (vectors * vector_bits + lags_per_copy) / 8
+  first.copy_to(position - (lags_at_once - 1), edit bytes[..copied])
+  for v in 0..vectors {
+    (low, high) = (vector_at(bytes, 64 * v), vector_at(bytes, 64 * v + 8))
+    for d in 0..lags_at_once {
+      delayed[v][d] = each_word(k => straddle(low[k], high[k], lags_at_once - 1 - d))
+    }
   }
 
-  total
+  for edit tally in row {
+    (second, lags) = (windows[tally.comparison.second], tally.comparison.lags)
+    for done in 0..lags.size by lags_at_once {
+      lag = lags.first + done
+      if done % lags_per_copy == 0 { second.copy_to(position + lag, edit bytes[..copied]) }
+      counted = count_lags(
+        delayed[..vectors],
+        bytes[done % lags_per_copy / 8..][..64 * vectors],
+        tally.sizes,
+        lag,
+        position,
+      )
+      for d, edit total in tally.disagreed[done..done + lags_at_once] { total += Int(counted[d]) }
+    }
+  }
+}
+
+// Returns a chunk's disagreements at the eight lags from `lag` on.
+inline fn count_lags(
+  delayed: [[Vector; lags_at_once]],
+  second: [u8],
+  sizes: (Size, Size),
+  lag: Int,
+  position: Size,
+) -> [u32; lags_at_once] {
+  require second.size == 64 * delayed.size
+  tested claim every d in 0..lags_at_once {
+    Int(result[d]) == range_list(0, delayed.size * vector_bits).count(j => {
+      i = position + j - d
+      0 <= i < sizes.0
+        and 0 <= i + lag + d < sizes.1
+        and (delayed[j / vector_bits][d][j % vector_bits / 64] >> (j % 64)) & 1
+          != u64((second[j / 8] >> (j % 8)) & 1)
+    })
+  }
+
+  (start, end) = whole_vectors(sizes, lag, position, delayed.size)
+  var totals = count_whole(delayed[start..end], second[64 * start..64 * end])
+  var v = if start > 0 { 0 } else { end }
+  while v < delayed.size {
+    partners = vector_at(second, 64 * v)
+    for d in 0..lags_at_once {
+      mask = overlap(sizes.0, sizes.1, lag + d).mask(position + v * vector_bits - d)
+      for k in 0..vector_words {
+        totals[d][k] +%= u64(((delayed[v][d][k] ^ partners[k]) & mask[k]).count_ones())
+      }
+    }
+
+    v = if v + 1 == start { end } else { v + 1 }
+  }
+
+  sums = pair_sums(
+    pair_sums(pair_sums(totals[0], totals[1]), pair_sums(totals[2], totals[3])),
+    pair_sums(pair_sums(totals[4], totals[5]), pair_sums(totals[6], totals[7])),
+  )
+  var counted = [u32(0); lags_at_once]
+  for d in 0..lags_at_once { counted[d] = u32.wrap(sums[d]) }
+  counted
+}
+
+// Returns the start and end of an even number of a chunk's vectors that need no mask.
+inline fn whole_vectors(
+  sizes: (Size, Size),
+  lag: Lag,
+  position: Size,
+  vectors: Size,
+) -> (Size, Size) {
+  claim result.0 <= result.1 <= vectors and (result.1 - result.0) % 2 == 0
+
+  // Every sample in them has a partner, at each of the eight lags.
+  claim every d in 0..lags_at_once {
+    every j in result.0 * vector_bits..result.1 * vector_bits {
+      0 <= position + j - d < sizes.0 and 0 <= position + j + lag < sizes.1
+    }
+  }
+
+  from = max(lags_at_once - 1, -lag) - position
+  to = min(sizes.0, sizes.1 - lag) - position
+  start = from.ceil_div(vector_bits).clamp(0, vectors)
+  (start, start + (to.floor_div(vector_bits).clamp(start, vectors) - start) / 2 * 2)
+}
+
+// This is the hot loop. Each bit of `odd` says whether that column has had an odd number of
+// disagreements, and only the carries out of it are counted, once for every two vectors.
+inline fn count_whole(delayed: [[Vector; lags_at_once]], second: [u8]) -> [Vector; lags_at_once] {
+  require second.size == 64 * delayed.size
+
+  var odd = [[u64(0); vector_words]; lags_at_once], twos = [[u64(0); vector_words]; lags_at_once]
+  for half in 0..delayed.size / 2 {
+    v = 2 * half
+    (copies, later_copies) = (delayed[v], delayed[v + 1])
+    (earlier, later) = (vector_at(second, 64 * v), vector_at(second, 64 * v + 64))
+    for d in 0..lags_at_once {
+      before = odd[d]
+      between = each_word(k => before[k] ^ earlier[k] ^ copies[d][k])
+      after = each_word(k => between[k] ^ later[k] ^ later_copies[d][k])
+      for k in 0..vector_words {
+        twos[d][k] +%= u64(((before[k] & ~between[k]) | (between[k] & ~after[k])).count_ones())
+      }
+
+      odd[d] = after
+    }
+  }
+
+  for d in 0..lags_at_once {
+    for k in 0..vector_words {
+      twos[d][k] = (twos[d][k] <<% 1) +% u64(odd[d][k].count_ones())
+    }
+  }
+
+  twos
+}
+
+// Adds up each two neighboring words of `a`, and then of `b`.
+inline fn pair_sums(a: Vector, b: Vector) -> Vector {
+  evens = each_word(k => if k < 4 { a[2 * k % 8] } else { b[2 * k % 8] })
+  odds = each_word(k => if k < 4 { a[2 * k % 8 + 1] } else { b[2 * k % 8 + 1] })
+  each_word(k => evens[k] +% odds[k])
+}
+
+inline fn vector_at(bytes: [u8], at: Size) -> Vector {
+  require at + 64 <= bytes.size
+
+  each_word(k => bytes.load_le64(at + 8 * k))
+}
+
+inline fn each_word(word: fn(Int) -> u64) -> Vector {
+  var vector = [u64(0); vector_words]
+  for k in 0..vector_words { vector[k] = word(k) }
+  vector
+}
+
+fn low_bits_table() -> [Vector; vector_bits + 1] {
+  var table = [[u64(0); vector_words]; vector_bits + 1]
+  for n in 0..vector_bits {
+    table[n + 1] = table[n]
+    table[n + 1][n / word_bits] |= u64(1) << (n % word_bits)
+  }
+
+  table
 }

@@ -1,4 +1,5 @@
 import random
+import ./signs { Signs }
 
 // The plain version, which compares samples singly and knows nothing of words or chunks.
 fn plain_correlate(a: [Bool], b: [Bool], lags: Lags) -> List<Count> {
@@ -32,6 +33,37 @@ fn packed(samples: [Bool], junk: u64 = 0) -> Signs {
   Signs.new(words, samples.size)
 }
 
+// Gives the correlator each stream a few words at a time, the second ahead of the first.
+fn correlate_all(
+  streams: [Signs],
+  comparisons: [Comparison],
+  chunk_vectors: ChunkVectors,
+  piece: Size,
+) -> List<List<Count>> {
+  var correlator = Correlator.new(streams.map(stream => stream.size), comparisons, chunk_vectors)
+  var given = 0
+  while not correlator.is_finished() {
+    for i, stream in reverse streams {
+      correlator.add(i, stream.words[min(given, stream.words.size)..].first_items(piece))
+      correlator.count()
+    }
+
+    given += piece
+  }
+
+  correlator.finish().map(tally => tally.counts())
+}
+
+fn correlate(
+  a: Signs,
+  b: Signs,
+  lags: Lags,
+  chunk_vectors: ChunkVectors = most_vectors,
+  piece: Size = 1,
+) -> List<Count> {
+  correlate_all([a, b], [Comparison { first: 0, second: 1, lags }], chunk_vectors, piece)[0]
+}
+
 test "a small case, counted by hand" {
   a = packed([true, false, false, true])
   b = packed([false, true, false, false])
@@ -42,32 +74,60 @@ test "a small case, counted by hand" {
   ]
 }
 
-type FewWords = Int where 0 <= it <= 700
-type NearbyLag = Int where -750 <= it <= 750
+type FewVectors = Int where 0 <= it <= 3500
+type NearbyLag = Int where -3600 <= it <= 3600
+type Few = Int where 1 <= it <= 10
 
 test "any lengths, lags and chunks give the plain version's counts" (
   seed: u32,
-  a_size: FewWords,
-  b_size: FewWords,
+  a_size: FewVectors,
+  b_size: FewVectors,
   first: NearbyLag,
-  chunk_samples: FewWords,
+  lag_count: Few,
+  chunk_vectors: Few,
+  piece: Few,
   junk: u64,
 ) {
   (a, b) = (coin_tosses(seed, a_size), coin_tosses(-1 - Int(seed), b_size))
-  lags = Lags { first, size: 5 }
-  expect correlate(packed(a, junk), packed(b, ~junk), lags, chunk_samples + 1)
+  lags = Lags { first, size: lag_count }
+  expect correlate(packed(a, junk), packed(b, ~junk), lags, chunk_vectors, piece)
     == plain_correlate(a, b, lags)
 }
 
-test "every lag is right when a stream or a chunk ends beside a word's edge" {
+test "every lag is right when a stream ends beside a word's edge" {
   size = each(0, 1, 63, 64, 65, 127, 128, 129, 193)
   (a, b) = (coin_tosses(1, size), coin_tosses(2, size))
   lags = Lags { first: -size - 2, size: 2 * size + 5 }
-  expect correlate(packed(a, u64.max_value()), packed(b), lags, each(63, 64, 65, 128))
+  expect correlate(packed(a, u64.max_value()), packed(b), lags, each(1, 2))
     == plain_correlate(a, b, lags)
 }
 
-test "streams that always disagree lose no sample when there are more chunks than runs" {
+test "lags are right when a stream or an overlap ends beside a vector's edge" {
+  size = each(505, 506, 511, 512, 513, 1529, 1530, 1536, 1537, 2049)
+  (a, b) = (coin_tosses(1, size), coin_tosses(2, size))
+  lags = Lags { first: each(-521, -9, 503), size: 19 }
+  expect correlate(packed(a, u64.max_value()), packed(b), lags, each(1, 2, 3, 64))
+    == plain_correlate(a, b, lags)
+}
+
+test "every lag is right when there are more than one copy serves" {
+  (a, b) = (coin_tosses(1, 1700), coin_tosses(2, 1700))
+  lags = Lags { first: -555, size: 2 * lags_per_copy + 3 }
+  expect correlate(packed(a), packed(b), lags, 3) == plain_correlate(a, b, lags)
+}
+
+test "pairs that share streams each get their own counts" {
+  streams = List.filled_by(4, seed => coin_tosses(seed, 6000))
+  comparisons = [(0, 1, -500), (0, 3, 480), (1, 2, -3), (1, 3, -77), (2, 3, 130)].map(
+    ((first, second, lag)) => Comparison { first, second, lags: Lags { first: lag, size: 17 } }
+  )
+  expect correlate_all(streams.map(stream => packed(stream)), comparisons, 4, 13)
+    == comparisons.map(
+      wanted => plain_correlate(streams[wanted.first], streams[wanted.second], wanted.lags)
+    )
+}
+
+test "streams that always disagree lose no sample over many chunks" {
   (a, b) = (List.filled(5000, true), List.filled(5000, false))
   for count in correlate(packed(a), packed(b), Lags { first: -2, size: 5 }, each(1, 7, 64)) {
     expect count.compared == 5000 - count.lag.abs() and count.disagreed == count.compared
@@ -75,7 +135,7 @@ test "streams that always disagree lose no sample when there are more chunks tha
 }
 
 test "counts are right across chunks of the real size" {
-  size = 2 * default_chunk_samples + 77
+  size = 4 * most_vectors * vector_bits + 77
   (a, b) = (coin_tosses(3, size), coin_tosses(4, size))
   lags = Lags { first: each(-501, -1, 63), size: 3 }
   expect correlate(packed(a), packed(b), lags) == plain_correlate(a, b, lags)

@@ -1,10 +1,10 @@
 // Runs a whole observation: it listens, correlates and adds to the map, a snapshot at a time.
 import parallel
 import random
-import ./correlator { Count, Lags, correlate }
+import ./correlator { Comparison, Correlator, Count, Lags }
 import ./imaging { Image, Measurement, PixelsPerArcminute }
-import ./receivers { Noise, listen }
-import ./signs { Signs }
+import ./receivers { Listener, Noise }
+import ./signs { Signs, word_bits }
 import ./sky { Source }
 import ./spectrum
 import ./telescope {
@@ -50,9 +50,32 @@ pub fn observe<E>(
     samples = share(plan.samples, plan.snapshots, index)
     hours = hours_observed * ((F64(index) + 0.5) / F64(plan.snapshots) - 0.5)
     places = plan.telescope.places(hours)
-    streams = listen(places, sources, plan.noise, samples, seeds.next(), 4)
-    pairs =
-      parallel.map(plan.telescope.pairs(), pair => count_pair(pair, places, streams, plan.lags))
+    var listener = Listener.new(places, sources, plan.noise, seeds.next(), 4)
+    var correlator = Correlator.new(
+      List.filled(places.size, samples),
+      plan.telescope.pairs().map(pair => comparison(pair, places, plan.lags)),
+    )
+    var heard = List.filled(places.size, List<u64>())
+    while not correlator.is_finished() {
+      listener.hear_block()
+      for i, edit words in heard {
+        correlator.add(i, listener.latest_words(i))
+        words.extend(listener.latest_words(i))
+      }
+
+      correlator.count()
+    }
+
+    streams = heard.map(words => Signs.new(copy words[..samples.ceil_div(word_bits)], samples))
+    pairs = correlator.finish().map(tally => {
+      pair = Pair { first: tally.comparison.first, second: tally.comparison.second }
+      PairCounts {
+        pair,
+        baseline: places[pair.second] - places[pair.first],
+        counts: tally.counts(),
+      }
+    })
+
     image.add(parallel.map(pairs, counted => {
       Measurement { baseline: counted.baseline, channels: spectrum.channels(counted.counts) }
     }))
@@ -86,14 +109,13 @@ proof fn first_shares(samples: Size, snapshots: SnapshotCount, count: Int) {
 }
 
 // The lags follow the field across the sky: the middle one is the delay of the field's center.
-fn count_pair(pair: Pair, places: [SkyVector], streams: [Signs], lags: LagCount) -> PairCounts {
+fn comparison(pair: Pair, places: [SkyVector], lags: LagCount) -> Comparison {
   baseline = places[pair.second] - places[pair.first]
   middle = delay(baseline, field_center.direction()).round().to_int(-longest_delay, longest_delay)
     else panic("a baseline is longer than the array")
-  counts = correlate(streams[pair.first], streams[pair.second], Lags {
-    first: middle - lags / 2,
-    size: lags,
-  })
-
-  PairCounts { pair, baseline, counts }
+  Comparison {
+    first: pair.first,
+    second: pair.second,
+    lags: Lags { first: middle - lags / 2, size: lags },
+  }
 }

@@ -15,7 +15,7 @@ import random
 import cpu/simd512
 import ./convolution { Block, Kernel, Response, block_samples, kernel_size }
 import ./normals { Normals, Scratch }
-import ./signs { Signs, straddle, word_bits }
+import ./signs { straddle, word_bits }
 import ./sky { Source }
 import ./telescope { SkyVector, band_center, delay, longest_delay, oscillator }
 import ./ziggurat { point_error }
@@ -41,7 +41,7 @@ type Filter { start: Size, weights: [F32; taps] }
 
 // It has a filter and a response for each source. Blocks keep time with the sources' waves, so its
 // sample 0 is `lead` samples into the first block. An estimate within `tolerance` of zero isn't
-// trusted. `last_word` ended the previous block, and `words` has the signs that haven't been taken.
+// trusted. `last_word` ended the previous block, and `words` has the latest one's signs.
 type Receiver {
   hiss: Normals,
   noise_volts: F32,
@@ -64,25 +64,6 @@ pub type Listener {
   receivers: List<Receiver>,
   crews: List<Crew>,
   heard: Size = 0,
-}
-
-// Returns a stream for each of the antennas' places.
-pub fn listen(
-  places: [SkyVector],
-  sources: [Source],
-  noise: Noise,
-  samples: Size,
-  seed: u64,
-  crews: CrewCount = 1,
-) -> List<Signs> {
-  var listener = Listener.new(places, sources, noise, seed, crews)
-  listener.hear_words(places.size, samples)
-}
-
-fn Listener.hear_words(edit self, antennas: Size, samples: Size) -> List<Signs> {
-  words = samples.ceil_div(word_bits)
-  while @receivers.any(receiver => receiver.words.size < words) { @hear_block() }
-  List.filled_by(antennas, i => Signs.new(copy @receivers[i].words[..words], samples))
 }
 
 // Every source and receiver draws from its own generator, so the streams don't depend on which
@@ -139,7 +120,7 @@ fn tolerance(noise_volts: F64, signal_volts: F64, sources: Size) -> F32 {
   2.0 * point_error * F32(noise_volts) + F32(1e-6 * signal_volts * F64(taps * sources + 100).sqrt())
 }
 
-// Adds a block's signs to each receiver's words.
+// Moves every antenna on by a block.
 pub fn Listener.hear_block(edit self) {
   edit waves = @waves
   edit blocks = @blocks
@@ -157,6 +138,9 @@ pub fn Listener.hear_block(edit self) {
 
   @heard += 1
 }
+
+// Returns the signs that the latest block added to an antenna's stream.
+pub fn Listener.latest_words(self, antenna: Size) -> [u64] { @receivers[antenna].words }
 
 fn Crew.emit(edit self, edit waves: [Normals], edit blocks: [Block]) {
   for i, edit wave in waves {
@@ -215,6 +199,7 @@ simd fn Receiver.keep_signs(edit self, signal: Block, hiss: [F32], waves: [Norma
   }
 
   @last_word = bytes.load_le64(8 * block_words)
+  @words.clear()
   shift = @lead % word_bits
   for i in (if first == 0 { @lead / word_bits + 1 } else { 0 })..block_words {
     @words.push(straddle(bytes.load_le64(8 * i), bytes.load_le64(8 * i + 8), shift))

@@ -1,8 +1,30 @@
 import vectors { Vec3 }
-import ./correlator { Lags, correlate }
+import ./signs { Signs }
 import ./telescope { Position, Telescope, field_center }
 
 const one_source = [Source { position: field_center, brightness: 1.0 }]
+
+fn listen(
+  places: [SkyVector],
+  sources: [Source],
+  noise: Noise,
+  samples: Size,
+  seed: u64,
+  crews: CrewCount = 1,
+) -> List<Signs> {
+  var listener = Listener.new(places, sources, noise, seed, crews)
+  listener.hear_samples(samples)
+}
+
+fn Listener.hear_samples(edit self, samples: Size) -> List<Signs> {
+  var heard = List.filled(@receivers.size, List<u64>())
+  while heard.any(words => words.size * word_bits < samples) {
+    @hear_block()
+    for i, edit words in heard { words.extend(@latest_words(i)) }
+  }
+
+  heard.map(words => Signs.new(copy words[..samples.ceil_div(word_bits)], samples))
+}
 
 // Places at which the middle of the field is heard this many samples late.
 fn late_by(delays: [F64]) -> List<SkyVector> {
@@ -10,8 +32,9 @@ fn late_by(delays: [F64]) -> List<SkyVector> {
 }
 
 fn share_disagreeing(streams: [Signs], lag: Int) -> F64 {
-  count = correlate(streams[0], streams[1], Lags { first: lag, size: 1 })[0]
-  F64(count.disagreed) / F64(count.compared)
+  compared = List.filled_by(streams[0].size - lag.abs(), i => i + max(0, -lag))
+  disagreed = compared.count(i => streams[0].is_negative(i) != streams[1].is_negative(i + lag))
+  F64(disagreed) / F64(compared.size)
 }
 
 // The oscillator goes through exactly 13 cycles in 5 samples, so these delays leave the phase
@@ -144,7 +167,7 @@ test "a close call is settled by the exact voltage, anywhere in a block" {
     )
   }
 
-  expect_signs_of(plain_voltages(places, sources, 0.5, 14_000, 7), listener.hear_words(2, 14_000))
+  expect_signs_of(plain_voltages(places, sources, 0.5, 14_000, 7), listener.hear_samples(14_000))
 }
 
 fn Filter.louder(self, gain: F32) -> Filter {
