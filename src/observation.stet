@@ -2,11 +2,12 @@
 import parallel
 import random
 import ./correlator { Comparison, Correlator, Count, Lags }
-import ./imaging { Image, Measurement, PixelsPerArcminute }
+import ./imaging { Image, PixelsPerArcminute }
+import ./painting { Measurement, Painter }
 import ./receivers { Listener, Noise }
 import ./signs { Signs, word_bits }
 import ./sky { Source }
-import ./spectrum
+import ./spectrum { Spectrometer }
 import ./telescope {
   Pair, SkyVector, Telescope, delay, field_center, hours_observed, longest_delay,
 }
@@ -45,7 +46,9 @@ pub fn observe<E>(
   scale: PixelsPerArcminute,
   inspect: fn(Snapshot) fails E,
 ) -> Image {
-  var image = Image.new(scale), seeds = random.new(plan.seed)
+  spectrometer = Spectrometer.new(plan.lags)
+  painter = Painter.new(scale, spectrometer.frequencies)
+  var canvas = painter.blank_canvas(), seeds = random.new(plan.seed)
   for index in 0..plan.snapshots {
     samples = share(plan.samples, plan.snapshots, index)
     hours = hours_observed * ((F64(index) + 0.5) / F64(plan.snapshots) - 0.5)
@@ -76,13 +79,17 @@ pub fn observe<E>(
       }
     })
 
-    image.add(parallel.map(pairs, counted => {
-      Measurement { baseline: counted.baseline, channels: spectrum.channels(counted.counts) }
+    painter.paint(edit canvas, 4, parallel.map(pairs, counted => {
+      Measurement {
+        baseline: counted.baseline,
+        visibilities: spectrometer.visibilities(counted.counts),
+      }
     }))
 
     inspect(Snapshot { index, hours, streams, pairs })
   }
 
+  var image = painter.image(canvas)
   image.normalize()
   image
 }

@@ -1,19 +1,22 @@
 // Turns one pair's counts into its spectrum: the arcsine correction, and then a Fourier transform.
 import math { pi, tau }
+import cpu/simd512
 import ./correlator { Count }
 
 // The channels cover the flat part of the receivers' band, in cycles per sample.
 const lowest_frequency = 0.1
 const highest_frequency = 0.4
 
+const channels_at_once = 32
+
 pub data Complex { re: F64, im: F64 }
 
-// `visibility` is what the two antennas have in common at this frequency. Its phase is -2π times
-// the frequency on the sky times the second antenna's delay.
-pub data Channel { frequency: F64, visibility: Complex }
+// The channels of a number of lags. N lags make channels that are 1/N cycles per sample apart.
+// `steps` has how far each channel turns in one lag.
+pub type Spectrometer { lags: Size, pub readonly frequencies: List<F64>, steps: List<Complex> }
 
 // Returns the point on the unit circle after this many turns.
-pub fn Complex.turned(cycles: F64) -> Complex {
+pub inline fn Complex.turned(cycles: F64) -> Complex {
   angle = tau * (cycles - cycles.round())
   Complex { re: angle.cos(), im: angle.sin() }
 }
@@ -24,35 +27,69 @@ pub inline fn Complex.times(self, other: Complex) -> Complex {
 
 // Returns the correlation of the voltages, from that of their signs. For Gaussian voltages with a
 // correlation of r, the signs' is 2/π × arcsin r, as Van Vleck showed.
-pub fn correlation(count: Count) -> F64 {
+pub fn correlation(count: Count) -> F64 { arcsine_angle(count).sin() }
+
+inline fn arcsine_angle(count: Count) -> F64 {
   require 0 < count.compared and count.disagreed <= count.compared
 
   of_signs = 1.0 - 2.0 * F64(count.disagreed) / F64(count.compared)
-  (pi / 2.0 * of_signs).sin()
+  pi / 2.0 * of_signs
 }
 
-// Takes counts at consecutive lags. N lags make channels that are 1/N cycles per sample apart.
-pub fn channels(counts: [Count]) -> List<Channel> {
-  first = counts.first() else return []
-  correlations = counts.map(count => correlation(count))
-  List
-    .filled_by(counts.size, k => F64(k) / F64(counts.size))
+pub fn Spectrometer.new(lags: Size) -> Spectrometer {
+  frequencies = List
+    .filled_by(lags, k => F64(k) / F64(lags))
     .filter(frequency => lowest_frequency <= frequency <= highest_frequency)
-    .map(frequency => Channel {
-      frequency,
-      visibility: transform(correlations, first.lag, frequency),
-    })
+  Spectrometer { lags, steps: frequencies.map(frequency => Complex.turned(frequency)), frequencies }
 }
 
-// Dozens of lags are too few to need a fast Fourier transform.
-fn transform(correlations: [F64], first_lag: Int, frequency: F64) -> Complex {
-  step = Complex.turned(-frequency)
-  var phase = Complex.turned(-frequency * F64(first_lag)), sum = Complex { re: 0.0, im: 0.0 }
-  for value in correlations {
-    sum.re += value * phase.re
-    sum.im += value * phase.im
-    phase = phase.times(step)
+// Takes counts at consecutive lags, and returns what the two antennas have in common in each
+// channel. Its phase is -2π times the frequency on the sky times the second antenna's delay.
+//
+// Dozens of lags are too few to need a fast Fourier transform. This is Goertzel's, which takes one
+// multiplication for each lag and channel.
+pub simd fn Spectrometer.visibilities(self, counts: [Count]) -> List<Complex> {
+  require counts.size == @lags
+
+  simd512.enable()
+  last = counts.last() else return []
+  var correlations = counts.map(count => arcsine_angle(count))
+  for edit value in correlations { value = value.sin() }
+  var found = turned_all(@frequencies, 0.0, -F64(last.lag))
+  for first in 0..found.size by channels_at_once {
+    steps = @steps[first..].first_items(channels_at_once)
+    var gain = [0.0; channels_at_once]
+    var now = [0.0; channels_at_once]
+    var before = [0.0; channels_at_once]
+    for k, step in steps { gain[k] = 2.0 * step.re }
+    for value in correlations {
+      var next = [0.0; channels_at_once]
+      for k in 0..channels_at_once { next[k] = gain[k].mul_add(now[k], value - before[k]) }
+      for k in 0..channels_at_once { before[k] = now[k] }
+      for k in 0..channels_at_once { now[k] = next[k] }
+    }
+
+    for k, step in steps {
+      sum = Complex { re: now[k] - step.re * before[k], im: step.im * before[k] }
+      found[first + k] = found[first + k].times(sum)
+    }
   }
 
-  sum
+  found
+}
+
+// Returns where each frequency, raised by `offset`, has turned to after `time`.
+pub simd fn turned_all(frequencies: [F64], offset: F64, time: F64) -> List<Complex> {
+  simd512.enable()
+  var found = List<Complex>()
+  found.reserve(frequencies.size)
+  for group in frequencies.chunks(8) {
+    var cycles = [0.0; 8], re = [0.0; 8], im = [0.0; 8]
+    for k, frequency in group { cycles[k] = (offset + frequency) * time }
+    for k in 0..8 { re[k] = (tau * (cycles[k] - cycles[k].round())).cos() }
+    for k in 0..8 { im[k] = (tau * (cycles[k] - cycles[k].round())).sin() }
+    for k in 0..group.size { found.push(Complex { re: re[k], im: im[k] }) }
+  }
+
+  found
 }

@@ -1,3 +1,28 @@
+import random
+
+data Channel { frequency: F64, visibility: Complex }
+
+fn channels(counts: [Count]) -> List<Channel> {
+  spectrometer = Spectrometer.new(counts.size)
+  found = spectrometer.visibilities(counts)
+  List.filled_by(found.size, k => Channel {
+    frequency: spectrometer.frequencies[k],
+    visibility: found[k],
+  })
+}
+
+// The plain version, which is the sum that defines the transform.
+fn plain_visibility(counts: [Count], frequency: F64) -> Complex {
+  var sum = Complex { re: 0.0, im: 0.0 }
+  for count in counts {
+    phase = Complex.turned(-frequency * F64(count.lag))
+    sum.re += correlation(count) * phase.re
+    sum.im += correlation(count) * phase.im
+  }
+
+  sum
+}
+
 fn out_of_600(disagreed: Size, lag: Int = 0) -> Count { Count { lag, compared: 600, disagreed } }
 
 test "the arcsine correction recovers the voltages' correlation" {
@@ -30,5 +55,18 @@ test "a tone shows in its own channel alone" {
   for channel in channels(counts) {
     strength = channel.visibility.re.hypot(channel.visibility.im)
     expect strength.is_near(if channel.frequency == 0.25 { 4.0 } else { 0.0 }, 1e-9)
+  }
+}
+
+test "any counts give the plain version's spectrum" (seed: u64, lags: u8, first: i8) {
+  var rng = random.new(seed), counts = List<Count>()
+  for k in 0..Int(lags) {
+    counts.push(out_of_600(rng.between(0, 600), 4 * Int(first) + k))
+  }
+
+  for channel in channels(counts) {
+    expected = plain_visibility(counts, channel.frequency)
+    expect channel.visibility.re.is_near(expected.re, 2e-11)
+    expect channel.visibility.im.is_near(expected.im, 2e-11)
   }
 }
