@@ -4,7 +4,7 @@ import cores
 import io
 import random
 import ./data_files
-import ./observation { LagCount, Plan, SnapshotCount }
+import ./observation { LagCount, Plan, Snapshot, SnapshotCount }
 import ./picture
 import ./receivers { Noise }
 import ./report
@@ -73,21 +73,27 @@ fn Options.planted(self) -> List<Source> {
 fn run(options: Options) {
   (plan, sources) = (options.plan(), options.planted())
   if options.threads is some(most) { cores.at_most(most) }
-  data_folder = options.data?.path()
-  if data_folder is some(folder) { io.make_folders(folder) }
   var sections: List<Text> = [report.summary(plan)]
-  image = observation.observe(plan, sources, pixels_per_arcminute, snapshot => {
-    if data_folder is some(folder) { data_files.save(folder, snapshot) }
-    if snapshot.index == 0 {
-      sections.push(report.first_signs(snapshot))
-      sections.push(report.first_counts(snapshot))
-    }
-  })
+  image = if options.data?.path() is some(folder) {
+    io.make_folders(folder)
+    observation.observe(plan, sources, pixels_per_arcminute, cores.count(), snapshot => {
+      data_files.save(folder, snapshot)
+      if snapshot.index == 0 { sections.append(glimpse(snapshot)) }
+    })
+  } else {
+    (map, first) = observation.survey(plan, sources, pixels_per_arcminute, cores.count())
+    sections.append(glimpse(first))
+    map
+  }
 
   sections.push(report.map(image))
   sections.push(report.findings(image, sources, plan.telescope.resolution()))
   if options.out is some(file) { io.save(file.path(), picture.draw(image, sources)) }
   io.write_stdout(sections.join("\n"))
+}
+
+fn glimpse(snapshot: Snapshot) -> List<Text> {
+  [report.first_signs(snapshot), report.first_counts(snapshot)]
 }
 
 fn main() -> u8 {

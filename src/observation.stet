@@ -1,9 +1,9 @@
-// Runs a whole observation: it listens, correlates and adds to the map, a snapshot at a time.
+// Runs a whole observation: for each snapshot it listens, correlates and adds to the map.
 import parallel
 import random
-import ./correlator { Comparison, Correlator, Count, Lags }
+import ./correlator { Comparison, Correlator, Count, Lags, Tally }
 import ./imaging { Image, PixelsPerArcminute }
-import ./painting { Measurement, Painter }
+import ./painting { Canvas, Measurement, Painter }
 import ./receivers { Listener, Noise }
 import ./signs { Signs, word_bits }
 import ./sky { Source }
@@ -13,6 +13,7 @@ import ./telescope {
 }
 
 pub type SnapshotCount = Int where it >= 1
+pub type ThreadCount = Size where it >= 1
 
 // A source in a corner of the field is over 6 lags from the middle one, so fewer would miss it.
 pub type LagCount = Int where it >= 16
@@ -33,63 +34,156 @@ pub data Snapshot { index: Size, hours: F64, streams: List<Signs>, pairs: List<P
 
 pub data PairCounts { pair: Pair, baseline: SkyVector, counts: List<Count> }
 
+// How much of a snapshot to keep. A glimpse has a word of each stream, and the first pair's counts.
+type Detail = glimpse | everything
+
+// All that stays the same from one snapshot to the next.
+type Observer { plan: Plan, sources: [Source], spectrometer: Spectrometer, painter: Painter }
+
+// A snapshot to take, and how many threads may share it.
+data Job { index: Size, seed: u64, threads: ThreadCount }
+
+data Outcome { snapshot: Snapshot, canvas: Canvas }
+
+// `total` has the first snapshot, and the sum of the first `added` canvases. `early` has outcomes
+// that are waiting for an earlier one.
+type Agenda {
+  seeds: random.Rng,
+  started: Size = 0,
+  added: Size = 0,
+  early: List<Outcome> = [],
+  total: Outcome? = none,
+}
+
 // Whether every pair has samples to compare at every lag, however far apart its antennas are.
 pub fn is_long_enough(samples: Size, snapshots: SnapshotCount, lags: LagCount) -> Bool {
   samples / snapshots - longest_delay >= lags
 }
 
-// Returns the map, scaled so that its brightest pixel is 1. Only one snapshot is in memory at a
-// time, and `inspect` sees each in turn.
+// Returns the map, scaled so that its brightest pixel is 1. The threads share one snapshot at a
+// time, and `inspect` sees all of its signs and counts.
 pub fn observe<E>(
   plan: Plan,
   sources: [Source],
   scale: PixelsPerArcminute,
+  threads: ThreadCount,
   inspect: fn(Snapshot) fails E,
 ) -> Image {
-  spectrometer = Spectrometer.new(plan.lags)
-  painter = Painter.new(scale, spectrometer.frequencies)
-  var canvas = painter.blank_canvas(), seeds = random.new(plan.seed)
+  observer = Observer.new(plan, sources, scale)
+  var total = observer.painter.blank_canvas(), seeds = random.new(plan.seed)
   for index in 0..plan.snapshots {
-    samples = share(plan.samples, plan.snapshots, index)
-    hours = hours_observed * ((F64(index) + 0.5) / F64(plan.snapshots) - 0.5)
-    places = plan.telescope.places(hours)
-    var listener = Listener.new(places, sources, plan.noise, seeds.next(), 4)
-    var correlator = Correlator.new(
-      List.filled(places.size, samples),
-      plan.telescope.pairs().map(pair => comparison(pair, places, plan.lags)),
-    )
-    var heard = List.filled(places.size, List<u64>())
-    while not correlator.is_finished() {
-      listener.hear_block()
-      for i, edit words in heard {
-        correlator.add(i, listener.latest_words(i))
-        words.extend(listener.latest_words(i))
-      }
-
-      correlator.count()
-    }
-
-    streams = heard.map(words => Signs.new(copy words[..samples.ceil_div(word_bits)], samples))
-    pairs = correlator.finish().map(tally => {
-      pair = Pair { first: tally.comparison.first, second: tally.comparison.second }
-      PairCounts {
-        pair,
-        baseline: places[pair.second] - places[pair.first],
-        counts: tally.counts(),
-      }
-    })
-
-    painter.paint(edit canvas, 4, parallel.map(pairs, counted => {
-      Measurement {
-        baseline: counted.baseline,
-        visibilities: spectrometer.visibilities(counted.counts),
-      }
-    }))
-
-    inspect(Snapshot { index, hours, streams, pairs })
+    outcome = observer.take_snapshot(Job { index, seed: seeds.next(), threads }, :everything)
+    total.add(outcome.canvas)
+    inspect(outcome.snapshot)
   }
 
-  var image = painter.image(canvas)
+  observer.normalized(total)
+}
+
+// Returns the same map as `observe`, and a glimpse of the first snapshot. It's faster, since each
+// thread has a snapshot of its own, and smaller, since signs are forgotten once they're counted.
+pub fn survey(
+  plan: Plan,
+  sources: [Source],
+  scale: PixelsPerArcminute,
+  threads: ThreadCount,
+) -> (Image, Snapshot) {
+  observer = Observer.new(plan, sources, scale)
+  agenda = parallel.work_through(
+    Agenda { seeds: random.new(plan.seed) },
+    at_once: threads,
+    next: (edit agenda) => agenda.next(plan.snapshots, threads),
+    run: (take job) => observer.take_snapshot(job, :glimpse),
+    finish: (edit agenda, take outcome) => agenda.finish(outcome),
+  )
+
+  total = agenda.total else panic("there's at least one snapshot")
+  (observer.normalized(total.canvas), total.snapshot)
+}
+
+// The last snapshots are shared with the threads that have none left to take.
+fn Agenda.next(edit self, snapshots: SnapshotCount, threads: ThreadCount) -> Job? {
+  if @started >= snapshots or @early.size >= threads { return none }
+  job = Job {
+    index: @started,
+    seed: @seeds.next(),
+    threads: threads.ceil_div(snapshots - @started),
+  }
+
+  @started += 1
+  job
+}
+
+// Canvases are added in order, since the order of a sum of floats changes its last digits.
+fn Agenda.finish(edit self, take outcome: Outcome) {
+  @early.push(outcome)
+  while @early.find_where(waiting => waiting.snapshot.index == @added) is some(at) {
+    due = @early.swap_remove(at)
+    if edit @total is some(total) { total.canvas.add(due.canvas) } else { @total = due }
+    @added += 1
+  }
+}
+
+fn Observer.new(plan: Plan, sources: [Source], scale: PixelsPerArcminute) -> Observer {
+  spectrometer = Spectrometer.new(plan.lags)
+  Observer { plan, sources, painter: Painter.new(scale, spectrometer.frequencies), spectrometer }
+}
+
+fn Observer.take_snapshot(self, job: Job, detail: Detail) -> Outcome {
+  hours = hours_observed * ((F64(job.index) + 0.5) / F64(@plan.snapshots) - 0.5)
+  places = @plan.telescope.places(hours)
+  (streams, tallies) = @listen_and_count(job, places, detail)
+  var measurements = List<Measurement>(), pairs = List<PairCounts>()
+  for tally in take tallies {
+    (pair, counts) =
+      (Pair { first: tally.comparison.first, second: tally.comparison.second }, tally.counts())
+    baseline = places[pair.second] - places[pair.first]
+    measurements.push(Measurement { baseline, visibilities: @spectrometer.visibilities(counts) })
+    if detail is :everything or pairs.is_empty() {
+      pairs.push(PairCounts { pair, baseline, counts })
+    }
+  }
+
+  var canvas = @painter.blank_canvas()
+  @painter.paint(edit canvas, job.threads, measurements)
+  Outcome { snapshot: Snapshot { index: job.index, hours, streams, pairs }, canvas }
+}
+
+fn Observer.listen_and_count(
+  self,
+  job: Job,
+  places: [SkyVector],
+  detail: Detail,
+) -> (List<Signs>, List<Tally>) {
+  samples = share(@plan.samples, @plan.snapshots, job.index)
+  kept = match detail {
+    :glimpse => word_bits
+    :everything => samples
+  }
+
+  var listener = Listener.new(places, @sources, @plan.noise, job.seed, job.threads)
+  var correlator = Correlator.new(
+    List.filled(places.size, samples),
+    @plan.telescope.pairs().map(pair => comparison(pair, places, @plan.lags)),
+  )
+  var heard = List.filled(places.size, List<u64>()), streams = List<Signs>()
+  while not correlator.is_finished() {
+    listener.hear_block()
+    for antenna, edit words in heard {
+      latest = listener.latest_words(antenna)
+      correlator.add(antenna, latest)
+      words.extend(latest.first_items(kept.ceil_div(word_bits) - words.size))
+    }
+
+    correlator.count()
+  }
+
+  for words in take heard { streams.push(Signs.new(words, kept)) }
+  (streams, correlator.finish())
+}
+
+fn Observer.normalized(self, canvas: Canvas) -> Image {
+  var image = @painter.image(canvas)
   image.normalize()
   image
 }

@@ -9,9 +9,7 @@ fn small_plan(noise: Noise, seed: u64, antennas: Size = 8) -> Plan {
   Plan { telescope: Telescope.new(antennas), samples: 24_001, snapshots: 8, lags: 24, noise, seed }
 }
 
-fn map_of(plan: Plan, sources: [Source]) -> Image {
-  observe(plan, sources, 1, _ => {})
-}
+fn map_of(plan: Plan, sources: [Source]) -> Image { survey(plan, sources, 1, 4).0 }
 
 // No two of these are mirror images, so a flipped axis or a wrong sign can't pass.
 test "sources appear where they were planted, in order of brightness" {
@@ -48,7 +46,7 @@ test "a source that's half as bright looks half as bright" {
 test "every sample is taken, and every pair is counted at every lag of every snapshot" {
   plan = Plan { ..small_plan(1.0, 3, antennas: 3), samples: 4003, snapshots: 4 }
   var taken = [0; 3], hours = List<F64>()
-  _ = observe(plan, [], 1, snapshot => {
+  _ = observe(plan, [], 1, 1, snapshot => {
     hours.push(snapshot.hours)
     for i, stream in snapshot.streams { taken[i] += stream.size }
     expect snapshot.pairs.map(
@@ -62,7 +60,7 @@ test "every sample is taken, and every pair is counted at every lag of every sna
 
 test "each snapshot has new noise" {
   var first_words = Set<u64>()
-  _ = observe(small_plan(1.0, 4, antennas: 2), [], 1, snapshot => {
+  _ = observe(small_plan(1.0, 4, antennas: 2), [], 1, 1, snapshot => {
     for stream in snapshot.streams { first_words.add(stream.words[0]) }
   })
 
@@ -72,9 +70,40 @@ test "each snapshot has new noise" {
 test "the shortest snapshots leave samples to compare at every lag" {
   plan = Plan { ..small_plan(1.0, 5), samples: 6 * 517, snapshots: 6, lags: 16 }
   expect not is_long_enough(plan.samples - 1, plan.snapshots, plan.lags)
-  _ = observe(plan, [], 1, snapshot => {
+  _ = observe(plan, [], 1, 1, snapshot => {
     expect snapshot.pairs.all(counted => counted.counts.all(count => count.compared > 0))
   })
+}
+
+test "a survey has an observation's map, and the start of its first snapshot, on any threads" {
+  (plan, sources) =
+    (Plan { ..small_plan(1.0, 7, antennas: 3), snapshots: 3 }, [source_at(5.0, 9.0, 1.0)])
+  var snapshots = List<Snapshot>()
+  expected = observe(plan, sources, 1, each(1, 3), snapshot => snapshots.push(snapshot))
+  (image, first) = survey(plan, sources, 1, each(1, 2, 64))
+  expect image.pixels == expected.pixels
+  expect first.pairs == snapshots[0].pairs[..1]
+  expect first.streams.map(stream => stream.spell(64))
+    == snapshots[0].streams.map(stream => stream.spell(64))
+}
+
+// Tests run one job at a time, so this plays the part of four threads.
+test "snapshots that finish in any order make the same map, with few left waiting" (seed: u64) {
+  plan = Plan { ..small_plan(1.0, 8, antennas: 2), samples: 10 * 600, snapshots: 10, lags: 16 }
+  observer = Observer.new(plan, [], 1)
+  var agenda = Agenda { seeds: random.new(plan.seed) }
+  var running = List<Job>()
+  var rng = random.new(seed)
+  loop {
+    while running.size < 4 and agenda.next(plan.snapshots, 4) is some(job) { running.push(job) }
+    if running.is_empty() { break }
+    agenda.finish(observer.take_snapshot(running.remove(rng.below(running.size)), :glimpse))
+    expect agenda.early.size < 2 * 4
+  }
+
+  total = agenda.total else panic("no snapshot was added")
+  expect agenda.added == 10 and total.snapshot.index == 0
+  expect observer.normalized(total.canvas).pixels == survey(plan, [], 1, 1).0.pixels
 }
 
 type Enough {}
@@ -86,5 +115,7 @@ test "a trillion snapshots begin at once, with no memory set aside for each" {
     snapshots: 1_000_000_000_000,
   }
 
-  expect observe(plan, [], 1, snapshot => if snapshot.index == 1 { fail Enough {} }) fails Enough {}
+  expect observe(plan, [], 1, 1, snapshot => if snapshot.index == 1 {
+    fail Enough {}
+  }) fails Enough {}
 }

@@ -111,6 +111,16 @@ pub fn Painter.blank_canvas(self) -> Canvas {
   Canvas { tiles: List.filled(@side * @side, [[0.0; 8]; 8]) }
 }
 
+pub simd fn Canvas.add(edit self, other: Canvas) {
+  require other.tiles.size == @tiles.size
+
+  for i, edit tile in @tiles {
+    for part in 0..8 {
+      for k in 0..8 { tile[part][k] += other.tiles[i][part][k] }
+    }
+  }
+}
+
 // Up to `threads` threads each take a band of the canvas. Each pixel adds the pairs in order, so
 // the map is the same on any number of them.
 pub fn Painter.paint(self, edit canvas: Canvas, threads: Size, measurements: [Measurement]) {

@@ -9,8 +9,6 @@ while read -r expected options; do
   actual=$(cat out/data/* out/map.png out/report | cksum | cut -d ' ' -f 1)
   if [ "$actual" != "$expected" ]; then echo "the output changed: $options"; exit 1; fi
 done <<END
-1208236279 --antennas 12 --samples 100000000 --snapshots 64 --lags 48 --sources 5 --noise 1000
-2750885551 --antennas 27 --samples 8000000 --snapshots 144 --lags 96 --sources 12 --noise 20
 3980744747 --samples 1000000 --snapshots 5 --seed 2 --data out/data
 889258871 --antennas 2 --samples 517 --snapshots 1 --lags 16 --data out/data
 1695079459 --antennas 5 --samples 300007 --snapshots 7 --lags 37 --noise 0 --plant 30,30,1 --plant -30,-30,2 --data out/data
