@@ -35,6 +35,8 @@ pub fn Image.at(self, row: Size, column: Size) -> F64 {
   @pixels[row * @side() + column]
 }
 
+pub fn Image.row(self, row: Size) -> [F64] { @pixels[row * @side()..][..@side()] }
+
 // Rows and columns may be fractional.
 pub fn Image.position(self, row: F64, column: F64) -> Position {
   Position {

@@ -1,5 +1,6 @@
 // Draws the map in color, with a ring around each place where a source was planted.
-import ./imaging { Image }
+import cpu/simd512
+import ./imaging { Image, half_width }
 import ./png { Color }
 import ./sky { Source }
 
@@ -26,37 +27,71 @@ const knee = 0.15
 const darkest = -0.04
 
 pub fn draw(image: Image, sources: [Source]) -> List<u8> {
-  side = zoom * (image.side() - 1) + 1
-  half_pixel = 0.5 / F64(zoom * image.scale)
-  pixels = List.filled_by(side * side, at => {
-    (y, x) = (at / side, at % side)
-    position = image.position(F64(y) / F64(zoom), F64(x) / F64(zoom))
-    is_on_ring = sources.any(
-      source => position.distance_to(source.position).is_near(ring_arcminutes, half_pixel)
-    )
-    if is_on_ring { ring } else { shade(zoomed(image, y, x)) }
-  })
-
-  png.encode(side, palette(), pixels)
+  png.encode(side(image), palette(), pixels(image, sources))
 }
 
-// Blends the four pixels of the map that are around a pixel of the picture.
-fn zoomed(image: Image, y: Size, x: Size) -> F64 {
-  (top, bottom, left, right) = (y / zoom, y.ceil_div(zoom), x / zoom, x.ceil_div(zoom))
-  (down, across) = (F64(y % zoom) / F64(zoom), F64(x % zoom) / F64(zoom))
-  upper = blend(image.at(top, left), image.at(top, right), across)
-  lower = blend(image.at(bottom, left), image.at(bottom, right), across)
-  blend(upper, lower, down)
+fn side(image: Image) -> Size { zoom * (image.side() - 1) + 1 }
+
+fn pixels(image: Image, sources: [Source]) -> List<u8> {
+  var all = List.filled(side(image) * side(image), u8(0))
+  all.parallel_chunks(side(image), (start, edit line) => {
+    y = start / line.size
+    shade_line(zoomed_line(image, y), edit line)
+    for source in sources { draw_ring(image, source, y, edit line) }
+  })
+
+  all
+}
+
+// Each pixel of the picture blends the four pixels of the map that are around it.
+fn zoomed_line(image: Image, y: Size) -> List<F64> {
+  (upper, lower) = (image.row(y / zoom), image.row(y.ceil_div(zoom)))
+  down = F64(y % zoom) / F64(zoom)
+  var line = List.filled(side(image), 0.0)
+  for left in 0..upper.size {
+    for step in 0..min(zoom, line.size - zoom * left) {
+      (right, across) = (left + Int(step > 0), F64(step) / F64(zoom))
+      line[zoom * left + step] = blend(
+        blend(upper[left], upper[right], across),
+        blend(lower[left], lower[right], across),
+        down,
+      )
+    }
+  }
+
+  line
+}
+
+simd fn shade_line(brightness: [F64], edit line: [u8]) {
+  require brightness.size == line.size
+
+  simd512.enable()
+  for x, edit pixel in line { pixel = shade(brightness[x]) }
+}
+
+// Only the pixels in a square around the ring are tried.
+fn draw_ring(image: Image, source: Source, y: Size, edit line: [u8]) {
+  half_pixel = 0.5 / F64(zoom * image.scale)
+  reach = ring_arcminutes + 2.0 * half_pixel
+  row = F64(y) / F64(zoom)
+  if not image.position(row, 0.0).north.is_near(source.position.north, reach) { return }
+  from_edge = F64(half_width) - source.position.east
+  first = ((from_edge - reach) * F64(zoom * image.scale)).to_int_clamped(0, line.size)
+  last = ((from_edge + reach) * F64(zoom * image.scale)).to_int_clamped(0, line.size - 1)
+  for x in first..=last {
+    distance = image.position(row, F64(x) / F64(zoom)).distance_to(source.position)
+    if distance.is_near(ring_arcminutes, half_pixel) { line[x] = ring }
+  }
 }
 
 fn blend(from: F64, to: F64, share: F64) -> F64 { from + share * (to - from) }
 
-fn shade(brightness: F64) -> u8 {
+inline fn shade(brightness: F64) -> u8 {
   share = (stretch(brightness) - stretch(darkest)) / (stretch(1.0) - stretch(darkest))
   u8((share * F64(shade_count - 1)).round().to_int_clamped(0, shade_count - 1))
 }
 
-fn stretch(brightness: F64) -> F64 { (brightness / knee).asinh() }
+inline fn stretch(brightness: F64) -> F64 { (brightness / knee).asinh() }
 
 fn palette() -> List<Color> {
   var colors = List.filled_by(shade_count, index => {

@@ -1,7 +1,43 @@
+import ./telescope { Position }
+
+// The plain version, which works out each pixel by itself.
+fn plain_pixels(image: Image, sources: [Source]) -> List<u8> {
+  half_pixel = 0.5 / F64(zoom * image.scale)
+  List.filled_by(side(image) * side(image), at => {
+    (y, x) = (at / side(image), at % side(image))
+    position = image.position(F64(y) / F64(zoom), F64(x) / F64(zoom))
+    is_on_ring = sources.any(
+      source => position.distance_to(source.position).is_near(ring_arcminutes, half_pixel)
+    )
+    if is_on_ring { ring } else { shade(zoomed(image, y, x)) }
+  })
+}
+
+// Blends the four pixels of the map that are around a pixel of the picture.
+fn zoomed(image: Image, y: Size, x: Size) -> F64 {
+  (top, bottom, left, right) = (y / zoom, y.ceil_div(zoom), x / zoom, x.ceil_div(zoom))
+  (down, across) = (F64(y % zoom) / F64(zoom), F64(x % zoom) / F64(zoom))
+  upper = blend(image.at(top, left), image.at(top, right), across)
+  lower = blend(image.at(bottom, left), image.at(bottom, right), across)
+  blend(upper, lower, down)
+}
+
+test "the pixels are the plain version's, even where a ring crosses the edge" (
+  east: i8,
+  north: i8,
+) {
+  image =
+    Image.drawn_by(1, position => (position.east * position.north / F64(Int(east) + 200)).sin())
+  sources = [(F64(east) / 4.3, F64(north) / 4.3), (30.0, -30.0), (-30.0, 0.0)].map(
+    ((x, y)) => Source { position: Position { east: x, north: y }, brightness: 1.0 }
+  )
+  expect pixels(image, sources) == plain_pixels(image, sources)
+}
+
 test "zooming blends between the map's pixels, right to the edge" {
   image = Image.drawn_by(1, position => 3.0 * position.east + 300.0 * position.north)
   (y, x) = (each(0, 1, 95, 192), each(0, 2, 192))
-  expect zoomed(image, y, x).is_near(F64(96 - x) + 100.0 * F64(96 - y), 1e-9)
+  expect zoomed_line(image, y)[x].is_near(F64(96 - x) + 100.0 * F64(96 - y), 1e-9)
 }
 
 test "a brighter pixel never has a darker shade, and none looks like a ring" {

@@ -58,9 +58,13 @@ fn zlib_stored(bytes: [u8]) -> List<u8> {
 
 fn adler32(bytes: [u8]) -> u32 {
   var low = 1, high = 0
-  for byte in bytes {
-    low = (low + byte) % adler_modulus
-    high = (high + low) % adler_modulus
+  for piece in bytes.chunks(largest_stored_block) {
+    for byte in piece {
+      low += byte
+      high += low
+    }
+
+    (low, high) = (low % adler_modulus, high % adler_modulus)
   }
 
   u32((high << 16) + low)

@@ -1,4 +1,5 @@
 expect adler32("Wikipedia") == 0x11e6_0398
+expect adler32(List.filled(200_000, u8(255))) == 0x14d06057
 expect chunk("IEND", []) == [0, 0, 0, 0, 'I', 'E', 'N', 'D', 0xae, 0x42, 0x60, 0x82]
 
 test "only the last stored block says that it's the last" {
