@@ -26,7 +26,10 @@ data Point { re: Row, im: Row }
 
 // A block, as samples or as frequencies. The frequencies are in the order that the transform leaves
 // them in, which is the order that the inverse takes.
-pub type Block { points: [Point; bins] }
+//
+// There are always `bins` points. The size is left out of the type, since the compiler would then
+// unroll whole loops into code that doesn't fit in the cache.
+pub type Block { points: List<Point> }
 
 // Output sample t is the weighted sum of the wave's samples from t on.
 pub type Kernel = [F32; kernel_size]
@@ -38,7 +41,7 @@ pub type Response { re: [F32; bins], im: [F32; bins] }
 const turns: [(F32, F32); bins] = turn_table()
 
 pub fn Block.new() -> Block {
-  Block { points: [Point { re: [0.0; 16], im: [0.0; 16] }; bins] }
+  Block { points: List.filled(bins, Point { re: [0.0; 16], im: [0.0; 16] }) }
 }
 
 // Returns the kernels' responses, and uses `block` as working memory.
@@ -73,18 +76,19 @@ pub simd fn Block.analyze(edit self, wave: [F32]) {
   require wave.size == block_samples + kernel_size
 
   simd512.enable()
-  for tile in 0..2 * bins by 16 {
-    (half, time) = (tile / bins, tile % bins)
+  for tile in 0..2 * @points.size by 16 {
+    (half, time) = (tile / bins % 2, tile % bins / 16 * 16)
     var square = [[F32(0); 16]; 16]
     for lane in 0..16 {
       for k in 0..16 { square[lane][k] = wave[(16 * half + lane) * hop + time + k] }
     }
 
     rows = transposed(square)
+    edit points = @points[time..time + 16]
     if half == 0 {
-      for k in 0..16 { @points[time + k].re = rows[k] }
+      for k in 0..16 { points[k].re = rows[k] }
     } else {
-      for k in 0..16 { @points[time + k].im = rows[k] }
+      for k in 0..16 { points[k].im = rows[k] }
     }
   }
 
@@ -97,12 +101,13 @@ pub simd fn mix(waves: [Block], first: [Response], second: [Response], edit mixe
   require first.size == waves.size, second.size == waves.size
 
   simd512.enable()
-  var bin = 0
-  while bin <= bins - 4 {
+  for quad in 0..min(mixes[0].points.size, bins) / 4 {
+    bin = 4 * quad
     var sums = [[Point { re: [0.0; 16], im: [0.0; 16] }; 4]; 2]
     for i, wave in waves {
+      points = wave.points[bin..bin + 4]
       for n in 0..4 {
-        point = wave.points[bin + n]
+        point = points[n]
         sums[0][n] = point.times_plus(first[i].re[bin + n], first[i].im[bin + n], sums[0][n])
         sums[1][n] = point.times_plus(second[i].re[bin + n], second[i].im[bin + n], sums[1][n])
       }
@@ -112,10 +117,9 @@ pub simd fn mix(waves: [Block], first: [Response], second: [Response], edit mixe
     for m in 0..2 {
       [a, b, c, d] = sums[m]
       joined = butterfly(a.plus(c), a.minus(c), b.plus(d), b.minus(d))
-      for n in 0..4 { mixes[m].points[bin + n] = joined[n] }
+      edit points = mixes[m].points[bin..bin + 4]
+      for n in 0..4 { points[n] = joined[n] }
     }
-
-    bin += 4
   }
 }
 
@@ -127,24 +131,21 @@ pub fn Block.synthesize(edit self) {
 // Passes each 16 samples of a synthesized block to `use`, with their position. They aren't in
 // order.
 pub inline fn Block.each_row(self, use: fn(Size, [F32; 16])) {
-  var time = 0
-  while time <= hop - 16 {
+  for tile in 0..(min(@points.size, bins) - kernel_size) / 16 {
+    time = 16 * tile
     for half in 0..2 {
       rows = @square(time, is_imaginary: half == 1)
       for lane in 0..16 { use((16 * half + lane) * hop + time, rows[lane]) }
     }
-
-    time += 16
   }
 }
 
 // Returns one part of 16 consecutive points, with a row for each lane.
 inline fn Block.square(self, first: Size, is_imaginary: Bool) -> [Row; 16] {
-  require first <= bins - 16
-
+  points = @points[first..first + 16]
   var square = [[F32(0); 16]; 16]
   for k in 0..16 {
-    if is_imaginary { square[k] = @points[first + k].im } else { square[k] = @points[first + k].re }
+    if is_imaginary { square[k] = points[k].im } else { square[k] = points[k].re }
   }
 
   transposed(square)
@@ -156,7 +157,7 @@ fn Block.transform(edit self) {
 
 // Splits each run of 4 * span points into four, by decimation in frequency.
 simd fn Block.forward_pass(edit self, span: Size) {
-  require 1 <= span <= bins / 4
+  require 1 <= span <= bins / 4, @points.size == bins
 
   simd512.enable()
   stride = bins / (4 * span)
@@ -176,7 +177,7 @@ simd fn Block.forward_pass(edit self, span: Size) {
 
 // Undoes a forward pass, except that it leaves the points four times as large.
 simd fn Block.inverse_pass(edit self, span: Size) {
-  require 1 <= span <= bins / 4
+  require 1 <= span <= bins / 4, @points.size == bins
 
   simd512.enable()
   stride = bins / (4 * span)
