@@ -18,31 +18,34 @@ pub fn encode(width: Size, palette: [Color], pixels: [u8]) -> List<u8> {
 
   var colors = List<u8>(), rows = List<u8>()
   for color in palette { colors.extend(color) }
+  rows.reserve(pixels.size + pixels.size / width)
   for row in pixels.chunks(width) {
     rows.push(0)  // The row isn't filtered.
     rows.extend(row)
   }
 
-  concat([
-    signature,
-    chunk("IHDR", header),
-    chunk("PLTE", colors),
-    chunk("IDAT", zlib_stored(rows)),
-    chunk("IEND", []),
-  ])
+  var file = List<u8>()
+  file.reserve(rows.size + rows.size / 1000 + colors.size + 100)
+  file.extend(signature)
+  add_chunk(edit file, "IHDR", (edit out) => out.extend(header))
+  add_chunk(edit file, "PLTE", (edit out) => out.extend(colors))
+  add_chunk(edit file, "IDAT", (edit out) => add_zlib_stored(edit out, rows))
+  add_chunk(edit file, "IEND", (edit _) => {})
+  file
 }
 
-fn chunk(kind: Str, body: [u8]) -> List<u8> {
-  var out = List<u8>()
-  out.put_be32(u32(body.size))
-  out.extend(kind)
-  out.extend(body)
-  out.put_be32(crc.crc32(0, out[4..]))
-  out
+// The body is written in place, and its size is filled in afterward.
+fn add_chunk(edit file: List<u8>, kind: Str, add_body: fn(edit List<u8>)) {
+  start = file.size
+  file.put_be32(0)
+  file.extend(kind)
+  add_body(edit file)
+  file.store_be32(start, u32(file.size - start - 8))
+  file.put_be32(crc.crc32(0, file[start + 4..]))
 }
 
-fn zlib_stored(bytes: [u8]) -> List<u8> {
-  var out: List<u8> = [0x78, 0x01]
+fn add_zlib_stored(edit out: List<u8>, bytes: [u8]) {
+  out.extend([0x78, 0x01])
   for start in 0..bytes.size by largest_stored_block {
     block = bytes[start..].first_items(largest_stored_block)
     is_last = start + block.size == bytes.size
@@ -53,7 +56,6 @@ fn zlib_stored(bytes: [u8]) -> List<u8> {
   }
 
   out.put_be32(adler32(bytes))
-  out
 }
 
 fn adler32(bytes: [u8]) -> u32 {

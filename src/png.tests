@@ -1,6 +1,18 @@
+fn empty_chunk(kind: Str) -> List<u8> {
+  var out = List<u8>()
+  add_chunk(edit out, kind, (edit _) => {})
+  out
+}
+
+fn zlib_stored(bytes: [u8]) -> List<u8> {
+  var out = List<u8>()
+  add_zlib_stored(edit out, bytes)
+  out
+}
+
 expect adler32("Wikipedia") == 0x11e6_0398
 expect adler32(List.filled(200_000, u8(255))) == 0x14d06057
-expect chunk("IEND", []) == [0, 0, 0, 0, 'I', 'E', 'N', 'D', 0xae, 0x42, 0x60, 0x82]
+expect empty_chunk("IEND") == [0, 0, 0, 0, 'I', 'E', 'N', 'D', 0xae, 0x42, 0x60, 0x82]
 
 test "only the last stored block says that it's the last" {
   expect zlib_stored(List.filled(65_535, u8(7)))[2..7] == [1, 0xff, 0xff, 0, 0]
