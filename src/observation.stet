@@ -3,7 +3,7 @@ import parallel
 import random
 import ./correlator { Comparison, Correlator, Count, Lags, Tally }
 import ./imaging { Image, PixelsPerArcminute }
-import ./painting { Canvas, Measurement, Painter }
+import ./painting { Canvas, Measurement, Painter, Total }
 import ./receivers { Listener, Noise }
 import ./signs { Signs, word_bits }
 import ./sky { Source }
@@ -45,15 +45,8 @@ data Job { index: Size, seed: u64, threads: ThreadCount }
 
 data Outcome { snapshot: Snapshot, canvas: Canvas }
 
-// `total` has the first snapshot, and the sum of the first `added` canvases. `early` has outcomes
-// that are waiting for an earlier one.
-type Agenda {
-  seeds: random.Rng,
-  started: Size = 0,
-  added: Size = 0,
-  early: List<Outcome> = [],
-  total: Outcome? = none,
-}
+// How far a survey has got. `first` is the first snapshot, once it's finished.
+type Agenda { seeds: random.Rng, total: Total, started: Size = 0, first: Snapshot? = none }
 
 // Whether every pair has samples to compare at every lag, however far apart its antennas are.
 pub fn is_long_enough(samples: Size, snapshots: SnapshotCount, lags: LagCount) -> Bool {
@@ -70,7 +63,7 @@ pub fn observe<E>(
   inspect: fn(Snapshot) fails E,
 ) -> Image {
   observer = Observer.new(plan, sources, scale)
-  var total = observer.painter.blank_canvas(), seeds = random.new(plan.seed)
+  var total = observer.blank_total(), seeds = random.new(plan.seed)
   for index in 0..plan.snapshots {
     outcome = observer.take_snapshot(Job { index, seed: seeds.next(), threads }, :everything)
     total.add(outcome.canvas)
@@ -90,38 +83,28 @@ pub fn survey(
 ) -> (Image, Snapshot) {
   observer = Observer.new(plan, sources, scale)
   agenda = parallel.work_through(
-    Agenda { seeds: random.new(plan.seed) },
+    Agenda { seeds: random.new(plan.seed), total: observer.blank_total() },
     at_once: threads,
     next: (edit agenda) => agenda.next(plan.snapshots, threads),
     run: (take job) => observer.take_snapshot(job, :glimpse),
     finish: (edit agenda, take outcome) => agenda.finish(outcome),
   )
 
-  total = agenda.total else panic("there's at least one snapshot")
-  (observer.normalized(total.canvas), total.snapshot)
+  (observer.normalized(agenda.total), agenda.first else panic("there's at least one snapshot"))
 }
 
-// The last snapshots are shared with the threads that have none left to take.
+// If the last round has fewer snapshots than there are threads, the threads share them.
 fn Agenda.next(edit self, snapshots: SnapshotCount, threads: ThreadCount) -> Job? {
-  if @started >= snapshots or @early.size >= threads { return none }
-  job = Job {
-    index: @started,
-    seed: @seeds.next(),
-    threads: threads.ceil_div(snapshots - @started),
-  }
-
+  if @started >= snapshots { return none }
+  in_round = min(snapshots - @started.round_down(threads), threads)
+  job = Job { index: @started, seed: @seeds.next(), threads: threads.ceil_div(in_round) }
   @started += 1
   job
 }
 
-// Canvases are added in order, since the order of a sum of floats changes its last digits.
 fn Agenda.finish(edit self, take outcome: Outcome) {
-  @early.push(outcome)
-  while @early.find_where(waiting => waiting.snapshot.index == @added) is some(at) {
-    due = @early.swap_remove(at)
-    if edit @total is some(total) { total.canvas.add(due.canvas) } else { @total = due }
-    @added += 1
-  }
+  @total.add(outcome.canvas)
+  if outcome.snapshot.index == 0 { @first = outcome.snapshot }
 }
 
 fn Observer.new(plan: Plan, sources: [Source], scale: PixelsPerArcminute) -> Observer {
@@ -182,8 +165,13 @@ fn Observer.listen_and_count(
   (streams, correlator.finish())
 }
 
-fn Observer.normalized(self, canvas: Canvas) -> Image {
-  var image = @painter.image(canvas)
+fn Observer.blank_total(self) -> Total {
+  measurements = F64(@plan.snapshots) * F64(@plan.telescope.pairs().size)
+  @painter.blank_total(measurements * @spectrometer.most_strength())
+}
+
+fn Observer.normalized(self, total: Total) -> Image {
+  var image = @painter.image(total)
   image.normalize()
   image
 }

@@ -53,6 +53,10 @@ type Tile = [Vector; 8]
 // A map in the making. Tiles run outward from the middle, a row at a time.
 pub type Canvas { tiles: List<Tile> }
 
+// A sum of canvases. It's kept in whole numbers, `units` to a brightness of 1, so that the order in
+// which canvases are added can't matter.
+pub type Total { tiles: List<[[Int; 8]; 8]>, units: F64 }
+
 // What one pair measured in one snapshot, with a visibility for each channel.
 pub data Measurement { baseline: SkyVector, visibilities: List<Complex> }
 
@@ -111,12 +115,26 @@ pub fn Painter.blank_canvas(self) -> Canvas {
   Canvas { tiles: List.filled(@side * @side, [[0.0; 8]; 8]) }
 }
 
-pub simd fn Canvas.add(edit self, other: Canvas) {
-  require other.tiles.size == @tiles.size
+// No pixel of the canvases' sum may be further from zero than `limit`.
+pub fn Painter.blank_total(self, limit: F64) -> Total {
+  require limit >= 1.0
 
+  (_, exponent) = limit.frexp()
+  Total { tiles: List.filled(@side * @side, [[0; 8]; 8]), units: F64(1).ldexp(62 - exponent) }
+}
+
+pub simd fn Total.add(edit self, canvas: Canvas) {
+  require canvas.tiles.size == @tiles.size
+
+  simd512.enable()
   for i, edit tile in @tiles {
     for part in 0..8 {
-      for k in 0..8 { tile[part][k] += other.tiles[i][part][k] }
+      var whole = [0; 8]
+      for k in 0..8 {
+        whole[k] = (@units * canvas.tiles[i][part][k]).to_int_clamped()
+      }
+
+      for k in 0..8 { tile[part][k] += whole[k] }
     }
   }
 }
@@ -140,12 +158,13 @@ pub fn Painter.paint(self, edit canvas: Canvas, threads: Size, measurements: [Me
   })
 }
 
-pub fn Painter.image(self, canvas: Canvas) -> Image {
+pub fn Painter.image(self, total: Total) -> Image {
   middle = half_width * @scale
   Image.filled_by(@scale, (row, column) => {
     (x, y) = ((column - middle).abs(), (row - middle).abs())
     part = 4 * Int(row > middle) + 2 * Int(column > middle) + y % tile_side / 2
-    canvas.tiles[y / tile_side * @side + x / tile_side][part][y % 2 * tile_side + x % tile_side]
+    tile = total.tiles[y / tile_side * @side + x / tile_side]
+    F64(tile[part][y % 2 * tile_side + x % tile_side]) / total.units
   })
 }
 

@@ -37,7 +37,9 @@ fn painted(
   var canvas = painter.blank_canvas()
   painter.paint(edit canvas, threads, measurements[..1])
   painter.paint(edit canvas, threads, measurements[1..])
-  painter.image(canvas)
+  var total = painter.blank_total(F64(band.size * measurements.size))
+  total.add(canvas)
+  painter.image(total)
 }
 
 // A straight line between two of 30 steps to a wave is off by at most 0.0055 of its strength.

@@ -43,6 +43,10 @@ pub fn Spectrometer.new(lags: Size) -> Spectrometer {
   Spectrometer { lags, steps: frequencies.map(frequency => Complex.turned(frequency)), frequencies }
 }
 
+// The most that the strengths of a pair's channels can add up to. No correlation is above 1, so by
+// Parseval's theorem their squares add up to no more than the square of the number of lags.
+pub fn Spectrometer.most_strength(self) -> F64 { F64(@lags) * F64(@frequencies.size).sqrt() }
+
 // Takes counts at consecutive lags, and returns what the two antennas have in common in each
 // channel. Its phase is -2π times the frequency on the sky times the second antenna's delay.
 //

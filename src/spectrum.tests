@@ -70,3 +70,15 @@ test "any counts give the plain version's spectrum" (seed: u64, lags: u8, first:
     expect channel.visibility.im.is_near(expected.im, 2e-11)
   }
 }
+
+test "the channels' strengths stay within their limit, even if every correlation is 1 or -1" (
+  signs: List<Bool>,
+) {
+  counts = List.filled_by(signs.size, lag => out_of_600(if signs[lag] { 0 } else { 600 }, lag))
+  var strength = 0.0
+  for channel in channels(counts) {
+    strength += channel.visibility.re.hypot(channel.visibility.im)
+  }
+
+  expect strength <= Spectrometer.new(signs.size).most_strength()
+}
