@@ -34,8 +34,18 @@ pub type Block { points: List<Point> }
 // Output sample t is the weighted sum of the wave's samples from t on.
 pub type Kernel = [F32; kernel_size]
 
-// What a kernel does to each frequency.
-pub type Response { re: [F32; bins], im: [F32; bins] }
+// What the kernels of one mix do to each frequency. Four neighboring points are a quad. A real
+// kernel's response at a negative frequency mirrors the positive one's, so only the quads in `kept`
+// are kept, each with a `Quad` for every kernel.
+pub type Responses { kernels: Size, quads: List<Quad> }
+
+data Quad { re: [F32; 4], im: [F32; 4] }
+
+const quads = bins / 4
+const kept: List<Int> = List.filled_by(quads, quad => quad).filter(quad => not is_mirrored(quad))
+
+// Where in `kept` each quad or its mirror image is.
+const slots: [u8; quads] = slot_table()
 
 // The cosine and sine of each multiple of 1/256 of a turn.
 const turns: [(F32, F32); bins] = turn_table()
@@ -44,10 +54,9 @@ pub fn Block.new() -> Block {
   Block { points: List.filled(bins, Point { re: [0.0; 16], im: [0.0; 16] }) }
 }
 
-// Returns the kernels' responses, and uses `block` as working memory.
-pub simd fn responses(kernels: [Kernel], edit block: Block) -> List<Response> {
-  simd512.enable()
-  var found = List.filled(kernels.size, Response { re: [0.0; bins], im: [0.0; bins] })
+// It uses `block` as working memory.
+pub fn Responses.new(kernels: [Kernel], edit block: Block) -> Responses {
+  var found = List.filled(kept.size * kernels.size, Quad { re: [0.0; 4], im: [0.0; 4] })
   for first in 0..kernels.size by 16 {
     group = kernels[first..].first_items(16)
     block.points.fill(Point { re: [0.0; 16], im: [0.0; 16] })
@@ -58,17 +67,17 @@ pub simd fn responses(kernels: [Kernel], edit block: Block) -> List<Response> {
     }
 
     block.transform()
-    for bin in 0..block.points.size by 16 {
-      re = block.square(bin, is_imaginary: false)
-      im = block.square(bin, is_imaginary: true)
-      for lane in 0..group.size {
-        for k in 0..16 { found[first + lane].re[bin + k] = re[lane][k] }
-        for k in 0..16 { found[first + lane].im[bin + k] = im[lane][k] }
+    for slot, quad in kept {
+      points = block.points[4 * quad..4 * quad + 4]
+      for lane, edit response in found[slot * kernels.size + first..][..group.size] {
+        for n in 0..4 {
+          (response.re[n], response.im[n]) = (points[n].re[lane], points[n].im[lane])
+        }
       }
     }
   }
 
-  found
+  Responses { kernels: kernels.size, quads: found }
 }
 
 // Replaces the block with the frequencies of a stretch of a wave.
@@ -97,19 +106,29 @@ pub simd fn Block.analyze(edit self, wave: [F32]) {
 
 // Makes two mixes of the same waves, which halves the time spent waiting for them to be read. Each
 // is then finished by `synthesize`.
-pub simd fn mix(waves: [Block], first: [Response], second: [Response], edit mixes: [Block; 2]) {
-  require first.size == waves.size, second.size == waves.size
+pub simd fn mix(waves: [Block], first: Responses, second: Responses, edit mixes: [Block; 2]) {
+  require first.kernels == waves.size, second.kernels == waves.size
 
   simd512.enable()
-  for quad in 0..min(mixes[0].points.size, bins) / 4 {
-    bin = 4 * quad
+  for quad in 0..min(mixes[0].points.size / 4, quads) {
+    (bin, start) = (4 * quad, Int(slots[quad]) * waves.size)
+    (one, other) = (first.quads[start..][..waves.size], second.quads[start..][..waves.size])
     var sums = [[Point { re: [0.0; 16], im: [0.0; 16] }; 4]; 2]
-    for i, wave in waves {
-      points = wave.points[bin..bin + 4]
-      for n in 0..4 {
-        point = points[n]
-        sums[0][n] = point.times_plus(first[i].re[bin + n], first[i].im[bin + n], sums[0][n])
-        sums[1][n] = point.times_plus(second[i].re[bin + n], second[i].im[bin + n], sums[1][n])
+    if is_mirrored(quad) {
+      for i, wave in waves {
+        points = wave.points[bin..bin + 4]
+        for n in 0..4 {
+          sums[0][n] = points[n].times_plus(one[i].re[3 - n], -one[i].im[3 - n], sums[0][n])
+          sums[1][n] = points[n].times_plus(other[i].re[3 - n], -other[i].im[3 - n], sums[1][n])
+        }
+      }
+    } else {
+      for i, wave in waves {
+        points = wave.points[bin..bin + 4]
+        for n in 0..4 {
+          sums[0][n] = points[n].times_plus(one[i].re[n], one[i].im[n], sums[0][n])
+          sums[1][n] = points[n].times_plus(other[i].re[n], other[i].im[n], sums[1][n])
+        }
       }
     }
 
@@ -254,6 +273,22 @@ fn turn_table() -> [(F32, F32); bins] {
   for i in 0..bins {
     angle = tau * F64(i) / F64(bins)
     table[i] = (F32(angle.cos()), F32(angle.sin()))
+  }
+
+  table
+}
+
+// A quad's frequencies are this, and 64, 128 and 192 more. It's the quad's number with its three
+// digits in base 4 reversed, so it also gives the quad that has a frequency.
+inline fn lowest_frequency(quad: Size) -> Size { quad % 4 * 16 + quad / 4 % 4 * 4 + quad / 16 }
+
+inline fn is_mirrored(quad: Size) -> Bool { lowest_frequency(quad) > quads / 2 }
+
+fn slot_table() -> [u8; quads] {
+  var table = [u8(0); quads]
+  for quad, edit slot in table {
+    source = if is_mirrored(quad) { lowest_frequency(quads - lowest_frequency(quad)) } else { quad }
+    slot = u8(kept.find(source) else panic("a mirrored quad's image is kept"))
   }
 
   table

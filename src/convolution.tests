@@ -16,9 +16,9 @@ fn plain_sample(waves: [List<F32>], kernels: [Kernel], at: Size) -> F64 {
   sum
 }
 
-// Nine waves in two mixes need more responses than there are lanes.
+// Seventeen waves need more responses than there are lanes.
 test "every sample of a mix is the sum of its filtered waves" {
-  count = each(0, 1, 9)
+  count = each(0, 1, 9, 17)
   var rng = random.new(count), waves = List<List<F32>>(), kernels = List<Kernel>()
   var blocks = List.filled(count, Block.new()), mixes = [Block.new(); 2]
   for edit block in blocks {
@@ -29,8 +29,9 @@ test "every sample of a mix is the sum of its filtered waves" {
     kernels.extend([any_kernel(edit rng), any_kernel(edit rng)])
   }
 
-  found = responses(kernels, edit mixes[0])
-  mix(blocks, found[..count], found[count..], edit mixes)
+  first = Responses.new(kernels[..count], edit mixes[0])
+  second = Responses.new(kernels[count..], edit mixes[0])
+  mix(blocks, first, second, edit mixes)
   for m in 0..2 {
     mixes[m].synthesize()
     var positions = List<Int>()

@@ -42,7 +42,7 @@ pub type Batch {
   saved: [States; saves] = [[[0; runs]; 4]; saves],
 }
 
-pub fn Batch.new() -> Batch { Batch {} }
+pub fn Batch.new() -> Box<Batch> { Box.of(Batch {}) }
 
 pub simd fn Draws.new(start: Rng) -> Draws {
   simd512.enable()

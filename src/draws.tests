@@ -4,7 +4,7 @@ test "batches have the generator's own draws, however many runs of each are used
 ) {
   var rng = random.new(seed), batch = Batch.new(), draws = Draws.new(random.new(seed))
   for used in [first_used, 2] {
-    draws.fill(used, edit batch, (_, _) => {})
+    draws.fill(used, edit batch.value, (_, _) => {})
     for at in 0..used * run_draws {
       if at % 101 == 0 { expect batch.rng_before(at).stand_in() == rng.stand_in() }
       draw = rng.next()

@@ -27,15 +27,15 @@ data Mark { position: Int, rng: Rng }
 // Working memory, which any number of streams can use in turn. Its arrays are in the order of the
 // draws, and have room for a whole vector to go past the end.
 pub type Scratch {
-  batch: Batch,
+  batch: Box<Batch>,
   doubt_bits: [u8; batch_draws / 8] = [0; batch_draws / 8],
   doubts: [u16; batch_draws + 32] = [0; batch_draws + 32],
-  verdicts: [u32; batch_draws + 16] = [0; batch_draws + 16],
+  verdicts: [u16; batch_draws + 16] = [0; batch_draws + 16],
   is_dropped: [u8; batch_draws + 64] = [0; batch_draws + 64],
   pub readonly numbers: [F32; longest_read + batch_draws] = [0.0; longest_read + batch_draws],
 }
 
-pub fn Scratch.new() -> Scratch { Scratch { batch: Batch.new() } }
+pub fn Scratch.new() -> Box<Scratch> { Box.of(Scratch { batch: Batch.new() }) }
 
 // The generator's first number is at position 0, and the stream begins with `silence` zeros.
 pub fn Normals.new(take rng: Rng, silence: Size = 0) -> Normals {
@@ -97,7 +97,7 @@ simd fn Scratch.draw(edit self, edit draws: Draws, used: RunCount, start: Size) 
   simd512.enable()
   simd.enable_gathers()
   var square = [[F32(0); runs]; 16], doubts = [u16(0); 16]
-  draws.fill(used, edit @batch, (step, digests) => {
+  draws.fill(used, edit @batch.value, (step, digests) => {
     (xs, doubted) = ziggurat.points(digests)
     for run in 0..runs { square[step % 16][run] = xs[run] }
     doubts[step % 16] = doubted
@@ -153,7 +153,8 @@ simd fn Scratch.judge(edit self, doubts: Size) {
 
     verdicts = ziggurat.verdicts(own, following)
     for k in 0..16 {
-      @verdicts[first + k] = if at[k] == batch_draws - 1 { ziggurat.too_close } else { verdicts[k] }
+      @verdicts[first + k] =
+        u16(if at[k] == batch_draws - 1 { ziggurat.too_close } else { verdicts[k] })
     }
   }
 }
@@ -171,12 +172,12 @@ fn Scratch.settle(edit self, size: Size, spent: Size, start: Size) -> Size {
   for i in 0..doubts {
     (at, verdict) = (Int(@doubts[i]), @verdicts[i])
     if at < unspent { continue }
-    if verdict >= ziggurat.too_close {
+    if u32(verdict) >= ziggurat.too_close {
       hint.cold_path()
       unspent = at + @ask_generator(at, start)
       @is_dropped[at + 1..min(unspent, size)].fill(1)
     } else {
-      @is_dropped.store_le16(at, u16(verdict))
+      @is_dropped.store_le16(at, verdict)
       unspent = at + 1 + Int(verdict >> 8)
     }
   }

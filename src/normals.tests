@@ -13,7 +13,7 @@ fn check_reads(seed: u64, silence: Size, reads: [(Size, Size)]) {
   expected = plain_normals(seed, silence, reads.sum(read => read.0))
   var stream = Normals.new(random.new(seed), silence), scratch = Scratch.new(), at = 0
   for (count, step) in reads {
-    stream.read(count, step, edit scratch)
+    stream.read(count, step, edit scratch.value)
     for i in 0..count {
       expect scratch.numbers[i].is_near(expected[at + i], point_error)
     }
@@ -50,7 +50,7 @@ test "a number that begins with a batch's last draw takes the rest from the next
   var spills = 0
   for seed in 0..120 {
     var stream = Normals.new(random.new(seed)), scratch = Scratch.new()
-    stream.read(longest_read, longest_read, edit scratch)
+    stream.read(longest_read, longest_read, edit scratch.value)
     if stream.spent > 0 {
       spills += 1
       check_reads(u64(seed), 0, [(longest_read, longest_read), (500, 500)])

@@ -13,7 +13,7 @@ import math { pi, tau }
 import parallel
 import random
 import cpu/simd512
-import ./convolution { Block, Kernel, Response, block_samples, kernel_size }
+import ./convolution { Block, Kernel, Responses, block_samples, kernel_size }
 import ./normals { Normals, Scratch }
 import ./signs { straddle, word_bits }
 import ./sky { Source }
@@ -48,13 +48,13 @@ type Receiver {
   tolerance: F32,
   lead: Size,
   filters: List<Filter>,
-  responses: List<Response>,
+  responses: Responses,
   last_word: u64 = 0,
   words: List<u64> = [],
 }
 
 // One thread's working memory.
-type Crew { mixes: [Block; 2], scratch: Scratch }
+type Crew { mixes: [Block; 2], scratch: Box<Scratch> }
 
 // The whole array during one snapshot. `blocks` has each source's latest block, and `heard` counts
 // the blocks so far.
@@ -102,7 +102,7 @@ pub fn Listener.new(
       noise_volts: F32(noise_volts),
       tolerance: tolerance(noise_volts, power.sqrt(), sources.size),
       lead,
-      responses: convolution.responses(
+      responses: Responses.new(
         filters.map(filter => filter.kernel(lead)),
         edit listener.crews[0].mixes[0],
       ),
@@ -144,7 +144,7 @@ pub fn Listener.latest_words(self, antenna: Size) -> [u64] { @receivers[antenna]
 
 fn Crew.emit(edit self, edit waves: [Normals], edit blocks: [Block]) {
   for i, edit wave in waves {
-    wave.read(block_samples + kernel_size, block_samples, edit @scratch)
+    wave.read(block_samples + kernel_size, block_samples, edit @scratch.value)
     blocks[i].analyze(@scratch.numbers[..block_samples + kernel_size])
   }
 }
@@ -165,7 +165,7 @@ fn Crew.receive(
 
     edit receiver = receivers[i]
     @mixes[i % 2].synthesize()
-    receiver.hiss.read(block_samples, block_samples, edit @scratch)
+    receiver.hiss.read(block_samples, block_samples, edit @scratch.value)
     receiver.keep_signs(@mixes[i % 2], @scratch.numbers[..block_samples], waves, first)
   }
 }

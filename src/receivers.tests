@@ -161,7 +161,7 @@ test "a close call is settled by the exact voltage, anywhere in a block" {
   var listener = Listener.new(places, sources, 0.5, 7, 1)
   for edit receiver in listener.receivers {
     receiver.tolerance = 0.05
-    receiver.responses = convolution.responses(
+    receiver.responses = Responses.new(
       receiver.filters.map(filter => filter.louder(1.005).kernel(receiver.lead)),
       edit listener.crews[0].mixes[0],
     )

@@ -28,7 +28,7 @@ const edge_bits = 23
 const inside: u32 = 0x0000
 const kept_in_wedge: u32 = 0x0100
 const rejected: u32 = 0x0101
-pub const too_close: u32 = 0x1_0000
+pub const too_close: u32 = 0x8000
 
 // Returns each draw's point, and a bit for each one that may not be under the next layer.
 pub inline fn points(digests: [Digest; 16]) -> ([F32; 16], u16) {
