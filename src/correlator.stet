@@ -74,7 +74,10 @@ pub fn Correlator.new(
     (behind, ahead) = (max(behind, -lags.first), max(ahead, lags.first + lags.size - 1))
   }
 
-  Correlator { windows: sizes.map(size => Window { size }), rows, behind, ahead, chunk_vectors }
+  // A list that grows leaves each smaller copy behind, so this is room for a chunk and some more.
+  var windows = sizes.map(size => Window { size })
+  for edit window in windows { window.words.reserve(chunk_vectors * vector_words * 5 / 4) }
+  Correlator { windows, rows, behind, ahead, chunk_vectors }
 }
 
 // Adds the next words of a stream. Bits past its last sample are ignored.

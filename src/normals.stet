@@ -41,13 +41,14 @@ pub fn Scratch.new() -> Box<Scratch> { Box.of(Scratch { batch: Batch.new() }) }
 pub fn Normals.new(take rng: Rng, silence: Size = 0) -> Normals {
   require silence <= longest_read
 
-  Normals {
-    draws: Draws.new(rng),
-    spent: 0,
-    position: -silence,
-    held: List.filled(silence, F32(0)),
-    marks: [Mark { position: 0, rng }],
-  }
+  var stream = Normals { draws: Draws.new(rng), spent: 0, position: -silence, held: [], marks: [] }
+
+  // A list that grows leaves each smaller copy behind, so these get all that they usually need.
+  stream.held.reserve(2 * run_draws)
+  stream.marks.reserve(runs + 4)
+  stream.held.grow_by(silence, 0.0)
+  stream.marks.push(Mark { position: 0, rng })
+  stream
 }
 
 // Puts the next `count` numbers at the start of `scratch.numbers`, and moves on by `step` of them.

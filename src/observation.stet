@@ -116,19 +116,21 @@ fn Observer.take_snapshot(self, job: Job, detail: Detail) -> Outcome {
   hours = hours_observed * ((F64(job.index) + 0.5) / F64(@plan.snapshots) - 0.5)
   places = @plan.telescope.places(hours)
   (streams, tallies) = @listen_and_count(job, places, detail)
-  var measurements = List<Measurement>(), pairs = List<PairCounts>()
-  for tally in take tallies {
-    (pair, counts) =
-      (Pair { first: tally.comparison.first, second: tally.comparison.second }, tally.counts())
-    baseline = places[pair.second] - places[pair.first]
-    measurements.push(Measurement { baseline, visibilities: @spectrometer.visibilities(counts) })
-    if detail is :everything or pairs.is_empty() {
-      pairs.push(PairCounts { pair, baseline, counts })
+  var canvas = @painter.blank_canvas()
+  @painter.paint(edit canvas, job.threads, tallies.size, i => {
+    counted = pair_counts(tallies[i], places)
+    Measurement {
+      baseline: counted.baseline,
+      visibilities: @spectrometer.visibilities(counted.counts),
     }
+  })
+
+  kept = match detail {
+    :glimpse => tallies[..1]
+    :everything => tallies[..]
   }
 
-  var canvas = @painter.blank_canvas()
-  @painter.paint(edit canvas, job.threads, measurements)
+  pairs = kept.map(tally => pair_counts(tally, places))
   Outcome { snapshot: Snapshot { index: job.index, hours, streams, pairs }, canvas }
 }
 
@@ -207,4 +209,9 @@ fn comparison(pair: Pair, places: [SkyVector], lags: LagCount) -> Comparison {
     second: pair.second,
     lags: Lags { first: middle - lags / 2, size: lags },
   }
+}
+
+fn pair_counts(tally: Tally, places: [SkyVector]) -> PairCounts {
+  pair = Pair { first: tally.comparison.first, second: tally.comparison.second }
+  PairCounts { pair, baseline: places[pair.second] - places[pair.first], counts: tally.counts() }
 }

@@ -50,8 +50,9 @@ type Vector = [F64; 8]
 // four quarters of the map. The index is 4 if it's south, 2 if it's west, and 1 if it's further.
 type Tile = [Vector; 8]
 
-// A map in the making. Tiles run outward from the middle, a row at a time.
-pub type Canvas { tiles: List<Tile> }
+// A map in the making. Rows, and the tiles in each, run outward from the middle. As separate lists,
+// the rows fit in the memory that listening has just freed.
+pub type Canvas { rows: List<List<Tile>> }
 
 // A sum of canvases. It's kept in whole numbers, `units` to a brightness of 1, so that the order in
 // which canvases are added can't matter.
@@ -112,7 +113,7 @@ pub fn Painter.new(scale: PixelsPerArcminute, frequencies: [F64]) -> Painter {
 }
 
 pub fn Painter.blank_canvas(self) -> Canvas {
-  Canvas { tiles: List.filled(@side * @side, [[0.0; 8]; 8]) }
+  Canvas { rows: List.filled_by(@side, _ => List.filled(@side, [[0.0; 8]; 8])) }
 }
 
 // No pixel of the canvases' sum may be further from zero than `limit`.
@@ -124,35 +125,44 @@ pub fn Painter.blank_total(self, limit: F64) -> Total {
 }
 
 pub simd fn Total.add(edit self, canvas: Canvas) {
-  require canvas.tiles.size == @tiles.size
+  require canvas.rows.size * canvas.rows.size == @tiles.size
 
   simd512.enable()
-  for i, edit tile in @tiles {
-    for part in 0..8 {
-      var whole = [0; 8]
-      for k in 0..8 {
-        whole[k] = (@units * canvas.tiles[i][part][k]).to_int_clamped()
+  units = @units
+  for y, row in canvas.rows {
+    for x, edit tile in @tiles.chunk(y, row.size) {
+      for part, vector in row[x] {
+        var whole = [0; 8]
+        for k in 0..8 { whole[k] = (units * vector[k]).to_int_clamped() }
+        for k in 0..8 { tile[part][k] += whole[k] }
       }
-
-      for k in 0..8 { tile[part][k] += whole[k] }
     }
   }
 }
 
-// Up to `threads` threads each take a band of the canvas. Each pixel adds the pairs in order, so
-// the map is the same on any number of them.
-pub fn Painter.paint(self, edit canvas: Canvas, threads: Size, measurements: [Measurement]) {
-  require threads > 0, canvas.tiles.size == @side * @side
+// Paints what `measure` returns for each pair. Up to `threads` threads each take a band of the
+// canvas. Each pixel adds the pairs in order, so the map is the same on any number of them.
+pub fn Painter.paint(
+  self,
+  edit canvas: Canvas,
+  threads: Size,
+  pairs: Size,
+  measure: pure fn(Size) -> Measurement,
+) {
+  require threads > 0, canvas.rows.size == @side
 
-  canvas.tiles.parallel_chunks(@side.ceil_div(threads) * @side, (start, edit band) => {
-    var all_stripes = List.filled(min(pairs_at_once, measurements.size), Stripes {})
-    for group in measurements.chunks(pairs_at_once) {
-      for i, measurement in group { @tabulate(measurement, edit all_stripes[i]) }
-      (stripes, remainders) = (all_stripes[..group.size], @remainders[start..start + band.size])
-      if @scale == 4 {
-        paint_band<fine_window>(stripes, remainders, start / @side, @side, edit band)
-      } else {
-        paint_band<coarse_window>(stripes, remainders, start / @side, @side, edit band)
+  canvas.rows.parallel_chunks(@side.ceil_div(threads), (start, edit band) => {
+    var all_stripes = List.filled(min(pairs_at_once, pairs), Stripes {})
+    for first in 0..pairs by pairs_at_once {
+      edit group = all_stripes[..min(pairs_at_once, pairs - first)]
+      for i, edit stripes in group { @tabulate(measure(first + i), edit stripes) }
+      for i, edit tiles in band {
+        row = start + i
+        if @scale == 4 {
+          paint_row<fine_window>(group, @remainders.chunk(row, @side), row, edit tiles)
+        } else {
+          paint_row<coarse_window>(group, @remainders.chunk(row, @side), row, edit tiles)
+        }
       }
     }
   })
@@ -300,27 +310,24 @@ simd fn Painter.add_channels(
   }
 }
 
-// This is the hot loop. The band begins at the row of tiles `first_row`.
-simd fn paint_band<window>(
+// This is the hot loop.
+simd fn paint_row<window>(
   all_stripes: [Stripes],
   remainders: [[[i32; 8]; 2]],
-  first_row: Size,
-  side: Size,
-  edit band: [Tile],
+  row: Size,
+  edit tiles: [Tile],
 ) {
-  require remainders.size == band.size, 0 < side <= most_tiles
+  require row < most_tiles, tiles.size <= most_tiles, remainders.size == tiles.size
 
   simd512.enable()
-  var row = first_row, column = 0
-  for at, edit tile in band {
-    if row >= most_tiles or column >= most_tiles { panic("a tile is outside the map") }
+  for column, edit tile in tiles {
     var sums = [[0.0; 8]; 8], remainder = [[0; 8]; 2]
     for part in 0..8 {
       for k in 0..8 { sums[part][k] = tile[part][k] }
     }
 
     for half in 0..2 {
-      for k in 0..8 { remainder[half][k] = remainders[at][half][k] }
+      for k in 0..8 { remainder[half][k] = remainders[column][half][k] }
     }
 
     for stripes in all_stripes {
@@ -330,9 +337,6 @@ simd fn paint_band<window>(
     for part in 0..8 {
       for k in 0..8 { tile[part][k] = sums[part][k] }
     }
-
-    column += 1
-    if column == side { (row, column) = (row + 1, 0) }
   }
 }
 

@@ -35,8 +35,8 @@ fn painted(
 ) -> Image {
   painter = Painter.new(scale, band)
   var canvas = painter.blank_canvas()
-  painter.paint(edit canvas, threads, measurements[..1])
-  painter.paint(edit canvas, threads, measurements[1..])
+  painter.paint(edit canvas, threads, 1, _ => measurements[0])
+  painter.paint(edit canvas, threads, measurements.size - 1, i => measurements[i + 1])
   var total = painter.blank_total(F64(band.size * measurements.size))
   total.add(canvas)
   painter.image(total)

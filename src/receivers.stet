@@ -200,6 +200,7 @@ simd fn Receiver.keep_signs(edit self, signal: Block, hiss: [F32], waves: [Norma
 
   @last_word = bytes.load_le64(8 * block_words)
   @words.clear()
+  @words.reserve(block_words)
   shift = @lead % word_bits
   for i in (if first == 0 { @lead / word_bits + 1 } else { 0 })..block_words {
     @words.push(straddle(bytes.load_le64(8 * i), bytes.load_le64(8 * i + 8), shift))
