@@ -133,7 +133,10 @@ pub simd fn Total.add(edit self, canvas: Canvas) {
     for x, edit tile in @tiles.chunk(y, row.size) {
       for part, vector in row[x] {
         var whole = [0; 8]
-        for k in 0..8 { whole[k] = (units * vector[k]).to_int_clamped() }
+        for k in 0..8 {
+          whole[k] = (units * vector[k]).to_int() else panic("a pixel is beyond the limit")
+        }
+
         for k in 0..8 { tile[part][k] += whole[k] }
       }
     }
@@ -189,6 +192,10 @@ fn fixed(value: F64, bits: Int) -> i32 {
   i32(value.ldexp(bits).round().to_int() else panic("the geometry isn't finite"))
 }
 
+inline fn to_fixed_steps(steps: F64) -> Int {
+  (one_step * steps).to_int() else panic("the geometry isn't finite")
+}
+
 fn Ripple.new(frequency: F64) -> Ripple {
   cycles_per_step = (oscillator + frequency) / steps_per_sample
   var ripple = Ripple {
@@ -236,12 +243,10 @@ simd fn Painter.tabulate(self, measurement: Measurement, edit stripes: Stripes) 
 
     for k in 0..8 { curve[k] = depth * offsets[k % 4].z }
     for k in 0..8 {
-      columns[k] = (one_step * across.mul_add(along[k], curve[k])).to_int_clamped()
+      columns[k] = to_fixed_steps(across.mul_add(along[k], curve[k]))
     }
 
-    for k in 0..8 {
-      rows[k] = (one_step * up.mul_add(along[k], curve[k])).to_int_clamped()
-    }
+    for k in 0..8 { rows[k] = to_fixed_steps(up.mul_add(along[k], curve[k])) }
 
     for side in 0..2 {
       column_step = (min(columns[4 * side], columns[4 * side + 3]) - slack) >> point_bits
