@@ -147,3 +147,15 @@ test "the longest lags compare nothing" {
   expect correlate(stream, stream, Lags { first: lag, size: 1 })
     == [Count { lag, compared: 0, disagreed: 0 }]
 }
+
+test "a word can be copied from any sample on" (first: u64, second: u64, third: u64) {
+  stream = Signs.new([first, second, third], 150)
+  window = Window { size: stream.size, words: stream.words }
+  for at in -64..stream.size {
+    var bytes = [u8(0); 8]
+    window.copy_to(at, edit bytes)
+    for k in max(0, -at)..min(64, stream.size - at) {
+      expect ((bytes.load_le64(0) >> k) & 1 == 1) == stream.is_negative(at + k)
+    }
+  }
+}

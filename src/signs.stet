@@ -6,18 +6,12 @@ pub const word_bits = 64
 // A bit's position in its word.
 pub type Shift = Int where 0 <= it < word_bits
 
-// Sample i is bit i % 64 of word i / 64, and is 1 if the voltage was negative. A spare word follows
-// the last sample, so that 64 bits can be read from any sample on with no test for the end. The
-// bits past the last sample mean nothing, and a reader has to mask them off.
+// Sample i is bit i % 64 of word i / 64, and is 1 if the voltage was negative. The bits past the
+// last sample mean nothing.
 pub type Signs { pub readonly words: List<u64>, pub readonly size: Size }
-  where words.size == size.ceil_div(word_bits) + 1
+  where words.size == size.ceil_div(word_bits)
 
-pub fn Signs.new(take words: List<u64>, size: Size) -> Signs {
-  require words.size == size.ceil_div(word_bits)
-
-  words.push(0)
-  Signs { words, size }
-}
+pub fn Signs.new(take words: List<u64>, size: Size) -> Signs { Signs { words, size } }
 
 pub fn Signs.is_negative(self, at: Size) -> Bool {
   require at < @size
@@ -35,13 +29,6 @@ pub fn Signs.spell(self, count: Size) -> Text {
   }
 
   text
-}
-
-// Returns the 64 samples that begin at any sample.
-pub inline fn Signs.word_from(self, at: Size) -> u64 {
-  require at < @size
-
-  straddle(@words[at / word_bits], @words[at / word_bits + 1], at % word_bits)
 }
 
 // Returns the 64 bits that begin `shift` bits into `low`, and run on into `high`.

@@ -14,13 +14,3 @@ test "samples run from the low bit of the first word" {
   stream = Signs.new([0b10, 0b01], 66)
   expect List.filled_by(66, i => i).filter(i => stream.is_negative(i)) == [1, 64]
 }
-
-test "a word can be read from any sample on" (first: u64, second: u64, third: u64) {
-  stream = Signs.new([first, second, third], 150)
-  for at in 0..stream.size {
-    word = stream.word_from(at)
-    for k in 0..min(64, stream.size - at) {
-      expect ((word >> k) & 1 == 1) == stream.is_negative(at + k)
-    }
-  }
-}
