@@ -1,7 +1,8 @@
 #!/bin/sh
 # Checks two heavy observations as test/answers.sh checks small ones: a long listen to a noisy sky,
-# and a large array on a busy sky. They take minutes in the development build that the gate's scripts
-# get, so run this by hand: stet build -o tmp/skymap && slow/answers.sh tmp/skymap
+# and a large array on a busy sky. They take minutes in the development build that scripts get
+# without --thorough, so run this by hand:
+#   stet build -o tmp/skymap && slow/answers.sh tmp/skymap
 set -eu
 
 program=$1

@@ -2,7 +2,6 @@
 //
 // They're each within `ziggurat.point_error` of the real one, which is enough to settle nearly
 // every sign. For the rest, `replay` gives the real ones.
-import hint
 import masks
 import random { Rng }
 import cpu/filters
@@ -174,7 +173,6 @@ fn Scratch.settle(edit self, size: Size, spent: Size, start: Size) -> Size {
     (at, verdict) = (Int(@doubts[i]), @verdicts[i])
     if at < unspent { continue }
     if u32(verdict) >= ziggurat.too_close {
-      hint.cold_path()
       unspent = at + @ask_generator(at, start)
       @is_dropped[at + 1..min(unspent, size)].fill(1)
     } else {

@@ -7,7 +7,6 @@
 // A voltage is defined as a sum of F32s in a fixed order, which `exact_voltage` works out. That's
 // slow, and only the sign is wanted. So voltages are estimated a block at a time, and the exact one
 // is worked out only where the estimate is too near zero to trust, about once in 100,000 samples.
-import hint
 import masks
 import math { pi, tau }
 import parallel
@@ -214,22 +213,15 @@ simd fn Receiver.close_calls(self, signal: Block, hiss: [F32]) -> List<Size> {
   simd512.enable()
   var found = List<Size>()
   signal.each_row((at, row) => {
-    list_bits(
-      masks.bitmask_x16(k => @noise_volts.mul_add(hiss[at + k], row[k]).abs() < @tolerance),
-      at,
-      edit found,
-    )
+    var close =
+      u64(masks.bitmask_x16(k => @noise_volts.mul_add(hiss[at + k], row[k]).abs() < @tolerance))
+    while close != 0 {
+      found.push(at + masks.first_set_bit(close))
+      close = masks.clear_first_set_bit(close)
+    }
   })
 
   found
-}
-
-inline fn list_bits(mask: u16, first: Size, edit found: List<Size>) {
-  if mask == 0 { return }
-  hint.cold_path()
-  for k in 0..16 {
-    if (mask >> k) & 1 == 1 { found.push(first + k) }
-  }
 }
 
 // The sample has to be in the latest block.
