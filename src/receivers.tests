@@ -195,3 +195,19 @@ test "estimates are well within the tolerance, and exact voltages are the plain 
     expect receiver.exact_voltage(listener.waves, t) == expected[t]
   }
 }
+
+test "the signal's tolerance is over 30 standard deviations of its estimates' error" {
+  (places, sources) = (Telescope.new(2).places(1.0)[1..].list(), any_sky(each(1, 2, 5, 12, 40), 9))
+  var listener = Listener.new(places, sources, 0.0, 9, 1), squares = 0.0
+  listener.hear_block()
+  receiver = listener.receivers[0]
+  expected = plain_voltages(places, sources, 0.0, block_samples - receiver.lead, 9)[0]
+  listener.crews[0].mixes[0].each_row((at, row) => {
+    for k, estimate in row {
+      exact = expected.get(at + k - receiver.lead) else continue
+      squares += F64(estimate - exact).powi(2)
+    }
+  })
+
+  expect 30.0 * (squares / F64(expected.size)).sqrt() < F64(receiver.tolerance)
+}
