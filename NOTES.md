@@ -22,7 +22,8 @@
 - A pair's lags are centered on the delay of the middle of the field, so they move as the Earth turns.
 - Each snapshot needs at least 501 more samples than there are lags, since light can take almost
   that many to cross the array. There are at least 16 lags, so that they cover the whole field.
-- Nothing has an upper limit but the machine's time and memory. One snapshot is in memory at a time.
+- Nothing has an upper limit but the machine's time and memory. Each thread works on one snapshot
+  at a time, and forgets signs once they're counted. With `--data`, one whole snapshot is in memory.
 - A voltage of exactly zero counts as positive.
 - The same options give the same output. The seed is 1 unless it's given.
 - Invented sources fade from 1 to 0.4, and are at least 14 arcminutes apart unless the sky is crowded.

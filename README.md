@@ -7,7 +7,7 @@ count, and turns the counts into a map.
     stet build -o tmp/skymap
     tmp/skymap --out tmp/map.png
 
-That runs 12 antennas with 4 million samples each, at 48 lags, in about a second on four cores. It
+That runs 12 antennas with 4 million samples each, at 48 lags, in 0.1 s on four cores. It
 prints some raw signs, one pair's counts, the map as text, and the map's peaks beside what was
 planted:
 
@@ -36,20 +36,42 @@ In the picture, north is up, east is to the left, and a ring marks each planted 
 | Array | telescope.stet | Antennas on a spiral up to 300 m across, at 50° north, follow a field at declination 65° for 12 hours. They take 500 million samples a second, of the band from 1300 to 1550 MHz. |
 | Signals | sky.stet, receivers.stet | Each source is Gaussian noise, which reaches each antenna with its own delay and phase. Each receiver adds noise of its own. |
 | Signs | signs.stet | Only the sign of each voltage is kept, 64 to a word. |
-| Counts | correlator.stet | XOR and population count give each pair's disagreements at each lag. Threads share the pairs, and the chunks of each pair. |
+| Counts | correlator.stet | XOR and population count give each pair's disagreements at each lag. Signs are counted as they arrive, a chunk at a time. |
 | Spectra | spectrum.stet | If d of n signs disagree, the voltages' correlation is sin(π/2 × (1 − 2d/n)). A Fourier transform turns lags into frequencies. |
-| Map | imaging.stet | Each pair paints stripes on the sky, which add up only where there's a source. This step is never told what was planted. Sidelobes aren't cleaned away. |
+| Map | painting.stet, imaging.stet | Each pair paints stripes on the sky, which add up only where there's a source. This step is never told what was planted. Sidelobes aren't cleaned away. |
 
 observation.stet runs those steps for each snapshot. The Earth stands still during a snapshot, and
 there's no atmosphere, interference or error in the instruments.
+
+## How it's made fast
+
+Each thread takes a snapshot of its own. With `--data`, or with too few snapshots to go round, the
+threads share a snapshot's antennas, pairs and rows of the map.
+
+- **Noise.** draws.stet, ziggurat.stet and normals.stet make the numbers of the library's
+  `Rng.normal` in vector lanes, to within a millionth. They depend on how that function works, and
+  their tests fail if a new Stet changes it.
+- **Voltages.** convolution.stet filters the sources by fast Fourier transform. That gives an
+  estimate of each voltage, and one that's too near zero to trust is worked out exactly.
+- **Counts** are taken 512 samples and eight lags at a time.
+- **The map** is painted in tiles of 16 pixels.
+
+Here are two heavy observations, each saving its picture, on four cores with AVX-512. Without it
+they take 3 and 6 times as long.
+
+| Options | Time | Memory |
+|-|-|-|
+| `--samples 100000000 --noise 1000` | 1.0 s | 8.5 MB |
+| `--antennas 27 --samples 8000000 --snapshots 144 --lags 96 --sources 12` | 0.7 s | 13 MB |
 
 ## What's proved, and what's tested
 
 Proved, for every call that returns:
 - Joining two words at any shift gives the right 64 bits. Choosing the words and the shift is only
   tested.
-- The range of samples that's worked out for a lag has exactly those that have a partner, and
-  cutting it into chunks puts each of them in exactly one.
+- The range of samples that's worked out for a lag has exactly those that have a partner.
+- The part of a chunk that's picked to be counted with no mask has only samples that have a partner.
+  Counting it, masking the rest, and putting each sample in exactly one chunk are only tested.
 - The list of pairs has every two antennas exactly once.
 - The snapshots' shares add up to the number of samples that was asked for.
 
@@ -57,11 +79,17 @@ Only tested:
 - **Counts.** The loop that counts, and the adding up of chunks, are compared with a plain version
   that takes samples singly, at generated lengths, lags and chunk sizes. test/recount.py also
   recounts the built program's own signs.
-- **Threads.** test/threads.sh checks that the signs, counts and report are the same, byte for byte,
-  with a limit of 1, 2, 3 or 64 threads.
+- **Threads.** test/threads.sh checks that the signs, counts, report and picture are the same, byte
+  for byte, with a limit of 1, 2, 3 or 64 threads.
+- **Signs** are compared with a plain version that works out every voltage. How near zero an estimate
+  can be trusted is a matter of statistics, and not a strict bound: the margin is over 30 standard
+  deviations of its rounding error.
+- **A seed's output** is what it was before the program was tuned. test/answers.sh checks eight
+  observations byte for byte, and slow/answers.sh checks the two above. The map's pixels are
+  rounded differently, far below what the report or the picture shows.
 - **Sources** that are bright and well apart appear within the resolution of where they were planted,
-  at about their relative brightness. The map is also compared with a direct Fourier sum, and the
-  signals with theory.
+  at about their relative brightness. The map is also compared with a direct Fourier sum and
+  with a plain version, and the signals with theory.
 - Everything else, including the geometry, the text and the PNG file.
 
 Indexes and integer arithmetic that the compiler can't prove safe are checked at run time.
