@@ -134,6 +134,17 @@ test "streams that always disagree lose no sample over many chunks" {
   }
 }
 
+// A sample that's missing from a window reads as zero, so it shows among ones. Windows hold whole
+// words, so being one sample short only matters at a lag that reaches just into another word.
+test "no sample is counted before it arrives, or forgotten too soon" {
+  is_first_negative = each(true, false)
+  (a, b) = (List.filled(1300, is_first_negative), List.filled(1300, not is_first_negative))
+  lags = Lags { first: each(-65, -64, -9, -7, -1, 0, 1, 57, 64, 65), size: each(1, 9) }
+  for count in correlate(packed(a), packed(b), lags, chunk_vectors: 1, piece: 1) {
+    expect count.disagreed == 1300 - count.lag.abs()
+  }
+}
+
 test "counts are right across chunks of the real size" {
   size = 4 * most_vectors * vector_bits + 77
   (a, b) = (coin_tosses(3, size), coin_tosses(4, size))
