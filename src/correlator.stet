@@ -6,6 +6,8 @@
 // Streams are counted as they arrive, a chunk at a time, and then forgotten. Lags are taken eight
 // at a time. The first stream's chunk is copied with delays of 0 to 7 samples, and the second is
 // read from one byte further on for each eight, so the loop that counts never has to shift.
+part proofs/correlator
+
 import cpu/simd512
 import ./signs { straddle, word_bits }
 
@@ -138,11 +140,15 @@ fn Span.size(self) -> Size { @to - @from }
 
 // Returns a mask of the span's samples, among the vector's worth that begin at `first`.
 inline fn Span.mask(self, first: Int) -> Vector {
-  tested claim every i in 0..vector_bits {
-    ((result[i / 64] >> (i % 64)) & 1 == 1) == (@from <= first + i < @to)
+  claim every k in 0..vector_words {
+    every i in 0..word_bits {
+      has_bit(result[k], i) == (@from <= first + word_bits * k + i < @to)
+    }
   }
 
   (from, to) = ((@from - first).clamp(0, vector_bits), (@to - first).clamp(0, vector_bits))
+  proof low_bits_are_set(from)
+  proof low_bits_are_set(to)
   each_word(k => low_bits[to][k] & ~low_bits[from][k])
 }
 
@@ -328,6 +334,8 @@ inline fn vector_at(bytes: [u8], at: Size) -> Vector {
 }
 
 inline fn each_word(word: fn(Int) -> u64) -> Vector {
+  claim every k in 0..vector_words { result[k] == word(k) }
+
   var vector = [u64(0); vector_words]
   for k in 0..vector_words { vector[k] = word(k) }
   vector
