@@ -232,7 +232,7 @@ inline fn count_lags(
   lag: Int,
   position: Size,
 ) -> [u32; lags_at_once] {
-  require second.size == 64 * delayed.size
+  require second.size == 64 * delayed.size, delayed.size <= most_vectors
   tested claim every d in 0..lags_at_once {
     Int(result[d]) == range_list(0, delayed.size * vector_bits).count(j => {
       i = position + j - d
@@ -293,31 +293,82 @@ inline fn whole_vectors(
 // disagreements, and only the carries out of it are counted, once for every two vectors.
 inline fn count_whole(delayed: [[Vector; lags_at_once]], second: [u8]) -> [Vector; lags_at_once] {
   require second.size == 64 * delayed.size
+  proved require delayed.size % 2 == 0 and delayed.size <= most_vectors
+  claim every d in 0..lags_at_once {
+    every k in 0..vector_words {
+      result[d][k] == unlike_bits(delayed, second, d, k, delayed.size)
+    }
+  }
 
   var odd = [[u64(0); vector_words]; lags_at_once], twos = [[u64(0); vector_words]; lags_at_once]
   for half in 0..delayed.size / 2 {
+    invariant every d in 0..lags_at_once {
+      every k in 0..vector_words {
+        2 * twos[d][k] + odd[d][k].count_ones() == unlike_bits(delayed, second, d, k, 2 * half)
+      }
+    }
+
     v = 2 * half
     (copies, later_copies) = (delayed[v], delayed[v + 1])
     (earlier, later) = (vector_at(second, 64 * v), vector_at(second, 64 * v + 64))
     for d in 0..lags_at_once {
-      before = odd[d]
-      between = each_word(k => before[k] ^ earlier[k] ^ copies[d][k])
-      after = each_word(k => between[k] ^ later[k] ^ later_copies[d][k])
-      for k in 0..vector_words {
-        twos[d][k] +%= u64(((before[k] & ~between[k]) | (between[k] & ~after[k])).count_ones())
+      invariant every e in 0..lags_at_once {
+        every k in 0..vector_words {
+          2 * twos[e][k] + odd[e][k].count_ones()
+            == unlike_bits(delayed, second, e, k, if e < d { v + 2 } else { v })
+        }
       }
 
-      odd[d] = after
+      add_two(edit twos[d], edit odd[d], (copies[d], later_copies[d]), (earlier, later))
     }
   }
 
   for d in 0..lags_at_once {
-    for k in 0..vector_words {
-      twos[d][k] = (twos[d][k] <<% 1) +% u64(odd[d][k].count_ones())
+    invariant every e in 0..lags_at_once {
+      every k in 0..vector_words {
+        unlike_bits(delayed, second, e, k, delayed.size)
+          == if e < d { Int(twos[e][k]) } else { 2 * twos[e][k] + odd[e][k].count_ones() }
+      }
     }
+
+    twos[d] = each_word(k => (twos[d][k] <<% 1) +% u64(odd[d][k].count_ones()))
   }
 
   twos
+}
+
+// Adds the disagreements of two vectors with their partners.
+inline fn add_two(
+  edit twos: Vector,
+  edit odd: Vector,
+  own: (Vector, Vector),
+  partners: (Vector, Vector),
+) {
+  proved require every k in 0..vector_words { twos[k] <= most_vectors * word_bits }
+  claim every k in 0..vector_words {
+    2 * twos[k] + odd[k].count_ones()
+      == 2 * (old twos)[k]
+        + (old odd)[k].count_ones()
+        + (own.0[k] ^ partners.0[k]).count_ones()
+        + (own.1[k] ^ partners.1[k]).count_ones()
+  }
+
+  before = odd
+  between = each_word(k => before[k] ^ partners.0[k] ^ own.0[k])
+  after = each_word(k => between[k] ^ partners.1[k] ^ own.1[k])
+  prove every k in 0..vector_words { before[k] ^ between[k] == own.0[k] ^ partners.0[k] }
+  prove every k in 0..vector_words { between[k] ^ after[k] == own.1[k] ^ partners.1[k] }
+  twos = each_word(k => twos[k] +% u64(carries(before[k], between[k], after[k])))
+  odd = after
+}
+
+// Returns how many columns went from odd to even, in either of two steps.
+inline fn carries(before: u64, between: u64, after: u64) -> Int {
+  claim 2 * result + after.count_ones()
+    == before.count_ones() + (before ^ between).count_ones() + (between ^ after).count_ones()
+
+  proof low_bits_carry(before, between, after, word_bits)
+  ((before & ~between) | (between & ~after)).count_ones()
 }
 
 // Adds up each two neighboring words of `a`, and then of `b`.
@@ -329,6 +380,7 @@ inline fn pair_sums(a: Vector, b: Vector) -> Vector {
 
 inline fn vector_at(bytes: [u8], at: Size) -> Vector {
   require at + 64 <= bytes.size
+  claim every k in 0..vector_words { result[k] == bytes.load_le64(at + 8 * k) }
 
   each_word(k => bytes.load_le64(at + 8 * k))
 }
