@@ -9,7 +9,7 @@
 part proofs/correlator
 
 import cpu/simd512
-import ./signs { straddle, word_bits }
+import ./signs { Shift, Stream, straddle, word_bits }
 
 const vector_words = 8
 const vector_bits = vector_words * word_bits
@@ -45,7 +45,14 @@ type Vector = [u64; vector_words]
 type ChunkVectors = Int where 1 <= it <= most_vectors
 
 // The part of a stream that has arrived and is still needed. The stream has `size` samples in all.
-type Window { size: Size, first_word: Size = 0, words: List<u64> = [] }
+type Window {
+  size: Size,
+  first_word: Size = 0,
+  words: List<u64> = [],
+  arrived: ProofOnly<List<u64>> = proof_only([]),
+}
+  claim @arrived.size == @first_word + @words.size
+  claim every i, word in @words { word == @arrived[@first_word + i] }
 
 // `rows` has the tallies for each first stream, and the next chunk begins at `position`. Counting
 // a sample can take others from `behind` before it to `ahead` after it.
@@ -83,9 +90,7 @@ pub fn Correlator.new(
 }
 
 // Adds the next words of a stream. Bits past its last sample are ignored.
-pub fn Correlator.add(edit self, stream: Size, words: [u64]) {
-  @windows[stream].words.extend(words)
-}
+pub fn Correlator.add(edit self, stream: Size, words: [u64]) { @windows[stream].add(words) }
 
 // Whether every sample of every stream has been counted.
 pub fn Correlator.is_finished(self) -> Bool {
@@ -152,10 +157,26 @@ inline fn Span.mask(self, first: Int) -> Vector {
   each_word(k => low_bits[to][k] & ~low_bits[from][k])
 }
 
+spec fn Window.stream(self) -> Stream { Stream { words: @arrived, size: @size } }
+
+// Whether none of the stream's samples from this one on has been forgotten.
+spec fn Window.remembers(self, sample: Int) -> Bool { @first_word * word_bits <= max(sample, 0) }
+
+fn Window.add(edit self, words: [u64]) {
+  claim @arrived == old @arrived + words
+  claim @size == old @size and @first_word == old @first_word
+
+  @words.extend(words)
+  @arrived = proof_only(@arrived + words)
+}
+
 // Whether all of the stream's samples before this one have arrived.
 fn Window.has(self, end: Int) -> Bool { (@first_word + @words.size) * word_bits >= min(end, @size) }
 
 fn Window.forget_before(edit self, sample: Int) {
+  claim identical(@stream(), (old self).stream())
+  claim if (old self).remembers(sample) { @remembers(sample) }
+
   spent = (sample.floor_div(word_bits) - @first_word).clamp(0, @words.size)
   @words.remove_range(0, spent)
   @first_word += spent
@@ -163,24 +184,40 @@ fn Window.forget_before(edit self, sample: Int) {
 
 // Fills `bytes` with the samples from `from` on. Any that aren't in the window are zeros.
 simd fn Window.copy_to(self, from: Int, edit bytes: [u8]) {
+  proved require bytes.size % 8 == 0
+  claim if @remembers(from) { bytes_spell(bytes, @stream(), from) }
+
   simd512.enable()
   (first, shift) = (from.floor_div(word_bits) - @first_word, from.floor_mod(word_bits))
   size = bytes.size / 8
   start = (-first).clamp(0, size)
   end = (@words.size - 1 - first).clamp(start, size)
+  fill_words(edit bytes[..8 * start], i => @padded_word(first + i, shift))
   if start < end {
     words = @words[first + start..first + end + 1]
-    edit inside = bytes[8 * start..8 * end]
-    for i in 0..end - start {
-      inside.store_le64(8 * i, straddle(words[i], words[i + 1], shift))
-    }
+    fill_words(edit bytes[8 * start..8 * end], i => straddle(words[i], words[i + 1], shift))
   }
 
-  for (from_word, to_word) in [(0, start), (end, size)] {
-    for i in from_word..to_word {
-      (low, high) = (@words.get(first + i) else 0, @words.get(first + i + 1) else 0)
-      bytes.store_le64(8 * i, straddle(low, high, shift))
-    }
+  fill_words(edit bytes[8 * end..], i => @padded_word(first + end + i, shift))
+  proof if @remembers(from) { shifted_bytes_spell(self, first, shift, bytes) }
+}
+
+// Returns the 64 bits that begin `shift` bits into one of the window's words, with zeros around
+// them.
+inline fn Window.padded_word(self, at: Int, shift: Shift) -> u64 {
+  claim result == shifted(@words, at, shift)
+
+  straddle(@words.get(at) else 0, @words.get(at + 1) else 0, shift)
+}
+
+inline fn fill_words(edit bytes: [u8], word: fn(Int) -> u64) {
+  proved require bytes.size % 8 == 0
+  claim every n in 0..bytes.size { bytes[n] == byte_of(word(n / 8), n % 8) }
+
+  for i in 0..bytes.size / 8 {
+    invariant every n in 0..8 * i { bytes[n] == byte_of(word(n / 8), n % 8) }
+
+    bytes.store_le64(8 * i, word(i))
   }
 }
 

@@ -161,7 +161,8 @@ test "the longest lags compare nothing" {
 
 test "a word can be copied from any sample on" (first: u64, second: u64, third: u64) {
   stream = Signs.new([first, second, third], 150)
-  window = Window { size: stream.size, words: stream.words }
+  var window = Window { size: stream.size }
+  window.add(stream.words)
   for at in -64..stream.size {
     var bytes = [u8(0); 8]
     window.copy_to(at, edit bytes)

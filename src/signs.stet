@@ -11,6 +11,13 @@ pub type Shift = Int where 0 <= it < word_bits
 pub type Signs { pub readonly words: List<u64>, pub readonly size: Size }
   where words.size == size.ceil_div(word_bits)
 
+// What proofs know of a stream of `size` samples: the words that have arrived so far.
+pub spec data Stream { words: List<u64>, size: Int }
+
+pub spec fn Stream.is_negative(self, at: Int) -> Bool {
+  0 <= at < word_bits * @words.size and has_bit(@words[at / word_bits], at % word_bits)
+}
+
 pub fn Signs.new(take words: List<u64>, size: Size) -> Signs { Signs { words, size } }
 
 pub fn Signs.is_negative(self, at: Size) -> Bool {
@@ -34,7 +41,8 @@ pub fn Signs.spell(self, count: Size) -> Text {
 // Returns the 64 bits that begin `shift` bits into `low`, and run on into `high`.
 pub inline fn straddle(low: u64, high: u64, shift: Shift) -> u64 {
   claim every i in 0..64 {
-    bit(result, i) == if i + shift < 64 { bit(low, i + shift) } else { bit(high, i + shift - 64) }
+    has_bit(result, i)
+      == if i + shift < 64 { has_bit(low, i + shift) } else { has_bit(high, i + shift - 64) }
   } by bits
 
   // This takes two steps because a shift by 64 isn't allowed.
@@ -43,5 +51,3 @@ pub inline fn straddle(low: u64, high: u64, shift: Shift) -> u64 {
 
 // Keeps only the sign of each of 16 voltages, which makes a quarter of a word.
 pub inline fn pack(voltages: [F32; 16]) -> u16 { masks.bitmask_x16(k => voltages[k] < 0.0) }
-
-spec fn bit(word: u64, at: Int) -> Bool { 0 <= at < 64 and (word >> at) & 1 == 1 }

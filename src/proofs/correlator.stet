@@ -73,3 +73,78 @@ proof fn low_bits_carry(before: u64, between: u64, after: u64, bits: Int) {
         + 2 * Int((((before & ~between) | (between & ~after)) >> i) & 1) by bits
   }
 }
+
+// A word, a byte or a list of bytes *spells* a stream if its bits are the samples from `from` on.
+spec fn word_spells(word: u64, stream: Stream, from: Int) -> Bool {
+  opaque
+  every i in 0..word_bits { has_bit(word, i) == stream.is_negative(from + i) }
+}
+
+spec fn byte_spells(byte: u8, stream: Stream, from: Int) -> Bool {
+  opaque
+  every i in 0..8 { has_bit(byte, i) == stream.is_negative(from + i) }
+}
+
+spec fn bytes_spell(bytes: [u8], stream: Stream, from: Int) -> Bool {
+  every n in 0..bytes.size { byte_spells(bytes[n], stream, from + 8 * n) }
+}
+
+proof fn word_has_byte(word: u64, stream: Stream, from: Int, n: Int) {
+  require word_spells(word, stream, from), 0 <= n < 8
+  claim byte_spells(byte_of(word, n), stream, from + 8 * n)
+
+  unfold word_spells(word, stream, from)
+  unfold byte_spells(byte_of(word, n), stream, from + 8 * n)
+  prove every i in 0..8 { has_bit(byte_of(word, n), i) == has_bit(word, 8 * n + i) } by bits
+}
+
+proof fn straddle_spells(low: u64, high: u64, shift: Shift, stream: Stream, from: Int) {
+  require word_spells(low, stream, from), word_spells(high, stream, from + word_bits)
+  claim word_spells(straddle(low, high, shift), stream, from + shift)
+
+  unfold word_spells(low, stream, from)
+  unfold word_spells(high, stream, from + word_bits)
+  unfold word_spells(straddle(low, high, shift), stream, from + shift)
+}
+
+spec fn word_or_zero(words: [u64], at: Int) -> u64 {
+  if 0 <= at < words.size { words[at] } else { 0 }
+}
+
+spec fn shifted(words: [u64], at: Int, shift: Shift) -> u64 {
+  straddle(word_or_zero(words, at), word_or_zero(words, at + 1), shift)
+}
+
+proof fn kept_word_spells(window: Window, at: Int) {
+  require at >= 0 or window.first_word == 0
+  claim word_spells(
+    word_or_zero(window.words, at),
+    window.stream(),
+    word_bits * (window.first_word + at),
+  )
+
+  unfold word_spells(
+    word_or_zero(window.words, at),
+    window.stream(),
+    word_bits * (window.first_word + at),
+  )
+}
+
+proof fn shifted_bytes_spell(window: Window, first: Int, shift: Shift, bytes: [u8]) {
+  require first >= 0 or window.first_word == 0
+  require every n in 0..bytes.size {
+    bytes[n] == byte_of(shifted(window.words, first + n / 8, shift), n % 8)
+  }
+
+  spec from = word_bits * (window.first_word + first) + shift
+  claim bytes_spell(bytes, window.stream(), from)
+
+  prove every n in 0..bytes.size { byte_spells(bytes[n], window.stream(), from + 8 * n) } by {
+    at = first + n / 8
+    (low, high) = (word_or_zero(window.words, at), word_or_zero(window.words, at + 1))
+    kept_word_spells(window, at)
+    kept_word_spells(window, at + 1)
+    straddle_spells(low, high, shift, window.stream(), word_bits * (window.first_word + at))
+    word_has_byte(straddle(low, high, shift), window.stream(), from + word_bits * (n / 8), n % 8)
+  }
+}
