@@ -65,6 +65,22 @@ pub type Correlator {
   position: Size = 0,
 }
 
+// Two streams at one lag. Its methods say what comparing their samples singly would find.
+pub spec data Pairing { first: Stream, second: Stream, lag: Int }
+
+pub spec fn Pairing.has_partner(self, i: Int) -> Bool {
+  0 <= i < @first.size and 0 <= i + @lag < @second.size
+}
+
+pub spec fn Pairing.disagrees(self, i: Int) -> Bool {
+  @has_partner(i) and @first.is_negative(i) != @second.is_negative(i + @lag)
+}
+
+pub spec fn Pairing.disagreed_before(self, end: Int) -> Int {
+  opaque
+  range_list(0, end).count(i => @disagrees(i))
+}
+
 // Takes the size of each stream.
 pub fn Correlator.new(
   sizes: [Size],
@@ -252,7 +268,8 @@ simd fn count_chunk(
       counted = count_lags(
         delayed[..vectors],
         bytes[done % lags_per_copy / 8..][..64 * vectors],
-        tally.sizes,
+        first,
+        second,
         lag,
         position,
       )
@@ -261,47 +278,67 @@ simd fn count_chunk(
   }
 }
 
-// Returns a chunk's disagreements at the eight lags from `lag` on.
+// Returns a chunk's disagreements at the eight lags from `lag` on. `delayed` and `partners` are
+// copies from the two windows.
 inline fn count_lags(
   delayed: [[Vector; lags_at_once]],
-  second: [u8],
-  sizes: (Size, Size),
+  partners: [u8],
+  first: Window,
+  second: Window,
   lag: Int,
   position: Size,
 ) -> [u32; lags_at_once] {
-  require second.size == 64 * delayed.size, delayed.size <= most_vectors
-  tested claim every d in 0..lags_at_once {
-    Int(result[d]) == range_list(0, delayed.size * vector_bits).count(j => {
-      i = position + j - d
-      0 <= i < sizes.0
-        and 0 <= i + lag + d < sizes.1
-        and (delayed[j / vector_bits][d][j % vector_bits / 64] >> (j % 64)) & 1
-          != u64((second[j / 8] >> (j % 8)) & 1)
-    })
+  require partners.size == 64 * delayed.size, delayed.size <= most_vectors
+  spec chunk = Chunk { first: first.stream(), second: second.stream(), lag, position }
+  spec are_copies = chunk.is_copied(delayed, partners)
+  claim if are_copies {
+    every d in 0..lags_at_once { result[d] == chunk.disagreed(d, 0, delayed.size) }
   }
 
-  (start, end) = whole_vectors(sizes, lag, position, delayed.size)
-  var totals = count_whole(delayed[start..end], second[64 * start..64 * end])
+  (start, end) = whole_vectors((first.size, second.size), lag, position, delayed.size)
+  var totals = count_whole(delayed[start..end], partners[64 * start..64 * end])
+  prove every d in 0..lags_at_once {
+    if are_copies { word_sum(totals[d]) == chunk.disagreed(d, start, end) }
+  } by {
+    middle = Chunk { ..chunk, position: position + start * vector_bits }
+    whole_vectors_count(middle, delayed[start..end], partners[64 * start..64 * end], d, end - start)
+  }
+
   var v = if start > 0 { 0 } else { end }
   while v < delayed.size {
-    partners = vector_at(second, 64 * v)
-    for d in 0..lags_at_once {
-      mask = overlap(sizes.0, sizes.1, lag + d).mask(position + v * vector_bits - d)
-      for k in 0..vector_words {
-        totals[d][k] +%= u64(((delayed[v][d][k] ^ partners[k]) & mask[k]).count_ones())
+    invariant 0 <= v < start or end <= v <= delayed.size
+    invariant every d in 0..lags_at_once {
+      word_sum(totals[d]) <= vector_bits * if v < start { v + end - start } else { v }
+    }
+
+    invariant every d in 0..lags_at_once {
+      if are_copies {
+        word_sum(totals[d])
+          == chunk.disagreed(d, 0, v) + if v < start { chunk.disagreed(d, start, end) } else { 0 }
       }
+    }
+
+    others = vector_at(partners, 64 * v)
+    spec earlier = totals
+    for d in 0..lags_at_once {
+      invariant every e in d..lags_at_once { totals[e] == earlier[e] }
+      invariant every e in 0..d { word_sum(totals[e]) <= word_sum(earlier[e]) + vector_bits }
+      invariant every e in 0..d {
+        if are_copies {
+          word_sum(totals[e]) == word_sum(earlier[e]) + chunk.disagreed(e, v, v + 1)
+        }
+      }
+
+      mask = overlap(first.size, second.size, lag + d).mask(position + v * vector_bits - d)
+      proof if are_copies { masked_vector_counts(chunk, delayed, partners, d, v, mask) }
+      totals[d] =
+        each_word(k => totals[d][k] +% u64(((delayed[v][d][k] ^ others[k]) & mask[k]).count_ones()))
     }
 
     v = if v + 1 == start { end } else { v + 1 }
   }
 
-  sums = pair_sums(
-    pair_sums(pair_sums(totals[0], totals[1]), pair_sums(totals[2], totals[3])),
-    pair_sums(pair_sums(totals[4], totals[5]), pair_sums(totals[6], totals[7])),
-  )
-  var counted = [u32(0); lags_at_once]
-  for d in 0..lags_at_once { counted[d] = u32.wrap(sums[d]) }
-  counted
+  word_sums(totals)
 }
 
 // Returns the start and end of an even number of a chunk's vectors that need no mask.
@@ -408,8 +445,28 @@ inline fn carries(before: u64, between: u64, after: u64) -> Int {
   ((before & ~between) | (between & ~after)).count_ones()
 }
 
+// Adds up the words of each vector.
+inline fn word_sums(totals: [Vector; lags_at_once]) -> [u32; lags_at_once] {
+  proved require every d in 0..lags_at_once { word_sum(totals[d]) <= u32.max_value() }
+  claim every d in 0..lags_at_once { result[d] == word_sum(totals[d]) }
+
+  sums = pair_sums(
+    pair_sums(pair_sums(totals[0], totals[1]), pair_sums(totals[2], totals[3])),
+    pair_sums(pair_sums(totals[4], totals[5]), pair_sums(totals[6], totals[7])),
+  )
+  prove every d in 0..lags_at_once { sums[d] == word_sum(totals[d]) } by { cases d }
+  var counted = [u32(0); lags_at_once]
+  for d in 0..lags_at_once { counted[d] = u32.wrap(sums[d]) }
+  counted
+}
+
 // Adds up each two neighboring words of `a`, and then of `b`.
 inline fn pair_sums(a: Vector, b: Vector) -> Vector {
+  proved require word_sum(a) + word_sum(b) <= u64.max_value()
+  claim every k in 0..4 {
+    result[k] == a[2 * k] + a[2 * k + 1] and result[4 + k] == b[2 * k] + b[2 * k + 1]
+  }
+
   evens = each_word(k => if k < 4 { a[2 * k % 8] } else { b[2 * k % 8] })
   odds = each_word(k => if k < 4 { a[2 * k % 8 + 1] } else { b[2 * k % 8 + 1] })
   each_word(k => evens[k] +% odds[k])
