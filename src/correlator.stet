@@ -20,6 +20,7 @@ const most_vectors = 64
 
 // One copy of the second stream serves this many lags.
 const lags_per_copy = vector_bits
+const groups_per_copy = lags_per_copy / lags_at_once
 
 // `low_bits[n]` has its first n bits set.
 const low_bits: [Vector; vector_bits + 1] = low_bits_table()
@@ -37,6 +38,7 @@ pub data Comparison { first: Size, second: Size, lags: Lags }
 
 // How many samples disagreed at each lag of a comparison, between streams of these sizes.
 pub type Tally { pub readonly comparison: Comparison, sizes: (Size, Size), disagreed: List<Int> }
+  claim @disagreed.size == @comparison.lags.size.ceil_div(lags_at_once) * lags_at_once
 
 // The samples of the first stream from `from` up to `to`.
 data Span { from: Size, to: Size } where from <= to
@@ -201,7 +203,8 @@ fn Window.forget_before(edit self, sample: Int) {
 // Fills `bytes` with the samples from `from` on. Any that aren't in the window are zeros.
 simd fn Window.copy_to(self, from: Int, edit bytes: [u8]) {
   proved require bytes.size % 8 == 0
-  claim if @remembers(from) { bytes_spell(bytes, @stream(), from) }
+  proved require @remembers(from)
+  claim bytes_spell(bytes, @stream(), from)
 
   simd512.enable()
   (first, shift) = (from.floor_div(word_bits) - @first_word, from.floor_mod(word_bits))
@@ -215,7 +218,7 @@ simd fn Window.copy_to(self, from: Int, edit bytes: [u8]) {
   }
 
   fill_words(edit bytes[8 * end..], i => @padded_word(first + end + i, shift))
-  proof if @remembers(from) { shifted_bytes_spell(self, first, shift, bytes) }
+  proof shifted_bytes_spell(self, first, shift, bytes)
 }
 
 // Returns the 64 bits that begin `shift` bits into one of the window's words, with zeros around
@@ -246,35 +249,141 @@ simd fn count_chunk(
   position: Size,
   most: ChunkVectors,
 ) {
+  spec next = position + most * vector_bits
+  proved require first.remembers(position - (lags_at_once - 1))
+  proved require every tally in row { tally.is_ready(first, windows, position) }
+  claim every t, tally in row {
+    tally.is_like((old row)[t])
+      and tally.is_counted(first.stream(), windows[tally.comparison.second].stream(), next)
+  }
+
   simd512.enable()
   vectors = min(most, (first.size + lags_at_once - 1 - position).ceil_div(vector_bits))
-  if vectors <= 0 or row.is_empty() { return }
+  if vectors <= 0 or row.is_empty() {
+    prove every tally in row {
+      tally.is_counted(first.stream(), windows[tally.comparison.second].stream(), next)
+    } by {
+      stays_counted(
+        tally,
+        first.stream(),
+        windows[tally.comparison.second].stream(),
+        position,
+        next,
+      )
+    }
+
+    return
+  }
+
   var delayed = [[[u64(0); vector_words]; lags_at_once]; most_vectors]
   var bytes = [u8(0); (most_vectors * vector_bits + lags_per_copy) / 8]
   copied = (vectors * vector_bits + lags_per_copy) / 8
-  first.copy_to(position - (lags_at_once - 1), edit bytes[..copied])
-  for v in 0..vectors {
-    (low, high) = (vector_at(bytes, 64 * v), vector_at(bytes, 64 * v + 8))
-    for d in 0..lags_at_once {
-      delayed[v][d] = each_word(k => straddle(low[k], high[k], lags_at_once - 1 - d))
+  first.copy_delayed(position, edit delayed[..vectors], edit bytes[..copied])
+  for t, edit tally in row {
+    invariant every u in t..row.size { identical(row[u], (old row)[u]) }
+    invariant every u in 0..t {
+      row[u].is_like((old row)[u])
+        and row[u].is_counted(first.stream(), windows[row[u].comparison.second].stream(), next)
+    }
+
+    second = windows[tally.comparison.second]
+    tally.add_chunk(delayed[..vectors], first, second, position, edit bytes[..copied])
+    proof if vectors < most {
+      stays_counted(tally, first.stream(), second.stream(), position + vectors * vector_bits, next)
     }
   }
+}
 
-  for edit tally in row {
-    (second, lags) = (windows[tally.comparison.second], tally.comparison.lags)
-    for done in 0..lags.size by lags_at_once {
-      lag = lags.first + done
-      if done % lags_per_copy == 0 { second.copy_to(position + lag, edit bytes[..copied]) }
-      counted = count_lags(
-        delayed[..vectors],
-        bytes[done % lags_per_copy / 8..][..64 * vectors],
-        first,
-        second,
-        lag,
-        position,
-      )
-      for d, edit total in tally.disagreed[done..done + lags_at_once] { total += Int(counted[d]) }
+// Makes the eight delayed copies of a chunk. `bytes` is working memory.
+inline fn Window.copy_delayed(
+  self,
+  position: Size,
+  edit delayed: [[Vector; lags_at_once]],
+  edit bytes: [u8],
+) {
+  require bytes.size == 64 * delayed.size + lags_per_copy / 8
+  proved require @remembers(position - (lags_at_once - 1))
+  claim copies_spell(delayed, @stream(), position)
+
+  from = position - (lags_at_once - 1)
+  @copy_to(from, edit bytes)
+  for v in 0..delayed.size {
+    invariant copies_spell(delayed[..v], @stream(), position)
+
+    (low, high) = (vector_at(bytes, 64 * v), vector_at(bytes, 64 * v + 8))
+    spec earlier = delayed[..v]
+    for d in 0..lags_at_once {
+      invariant delayed[..v] == earlier
+      invariant every e in 0..d {
+        vector_spells(delayed[v][e], @stream(), position + vector_bits * v - e)
+      }
+
+      delayed[v][d] = each_word(k => straddle(low[k], high[k], lags_at_once - 1 - d))
+      prove every k in 0..vector_words {
+        word_spells(delayed[v][d][k], @stream(), position + vector_bits * v - d + word_bits * k)
+      } by {
+        loaded_word_spells(bytes, @stream(), from, 64 * v + 8 * k)
+        loaded_word_spells(bytes, @stream(), from, 64 * v + 8 * k + 8)
+        straddle_spells(
+          low[k],
+          high[k],
+          lags_at_once - 1 - d,
+          @stream(),
+          from + vector_bits * v + word_bits * k,
+        )
+      }
     }
+  }
+}
+
+// Adds a chunk's disagreements at every lag. `bytes` is working memory.
+inline fn Tally.add_chunk(
+  edit self,
+  delayed: [[Vector; lags_at_once]],
+  first: Window,
+  second: Window,
+  position: Size,
+  edit bytes: [u8],
+) {
+  require bytes.size == 64 * delayed.size + lags_per_copy / 8
+  proved require copies_spell(delayed, first.stream(), position)
+  proved require second.remembers(position + @comparison.lags.first)
+  proved require @is_counted(first.stream(), second.stream(), position)
+  claim @is_like(old self)
+  claim @is_counted(first.stream(), second.stream(), position + delayed.size * vector_bits)
+
+  lags = @comparison.lags
+  for group in 0..@disagreed.size / lags_at_once {
+    spec next = position + delayed.size * vector_bits
+
+    invariant @is_like(old self)
+    invariant every k in 0..@disagreed.size {
+      @is_counted_at(
+        k,
+        first.stream(),
+        second.stream(),
+        if k < group * lags_at_once { next } else { position },
+      )
+    }
+
+    invariant group % groups_per_copy == 0
+      or bytes_spell(
+        bytes,
+        second.stream(),
+        position + lags.first + (group - group % groups_per_copy) * lags_at_once,
+      )
+
+    (done, skipped) = (group * lags_at_once, group % groups_per_copy)
+    if skipped == 0 { second.copy_to(position + lags.first + done, edit bytes) }
+    counted = count_lags(
+      delayed,
+      bytes[skipped..][..64 * delayed.size],
+      first,
+      second,
+      lags.first + done,
+      position,
+    )
+    for d, edit total in @disagreed[done..done + lags_at_once] { total += Int(counted[d]) }
   }
 }
 
@@ -290,16 +399,12 @@ inline fn count_lags(
 ) -> [u32; lags_at_once] {
   require partners.size == 64 * delayed.size, delayed.size <= most_vectors
   spec chunk = Chunk { first: first.stream(), second: second.stream(), lag, position }
-  spec are_copies = chunk.is_copied(delayed, partners)
-  claim if are_copies {
-    every d in 0..lags_at_once { result[d] == chunk.disagreed(d, 0, delayed.size) }
-  }
+  proved require chunk.is_copied(delayed, partners)
+  claim every d in 0..lags_at_once { result[d] == chunk.disagreed(d, 0, delayed.size) }
 
   (start, end) = whole_vectors((first.size, second.size), lag, position, delayed.size)
   var totals = count_whole(delayed[start..end], partners[64 * start..64 * end])
-  prove every d in 0..lags_at_once {
-    if are_copies { word_sum(totals[d]) == chunk.disagreed(d, start, end) }
-  } by {
+  prove every d in 0..lags_at_once { word_sum(totals[d]) == chunk.disagreed(d, start, end) } by {
     middle = Chunk { ..chunk, position: position + start * vector_bits }
     whole_vectors_count(middle, delayed[start..end], partners[64 * start..64 * end], d, end - start)
   }
@@ -312,10 +417,8 @@ inline fn count_lags(
     }
 
     invariant every d in 0..lags_at_once {
-      if are_copies {
-        word_sum(totals[d])
-          == chunk.disagreed(d, 0, v) + if v < start { chunk.disagreed(d, start, end) } else { 0 }
-      }
+      word_sum(totals[d])
+        == chunk.disagreed(d, 0, v) + if v < start { chunk.disagreed(d, start, end) } else { 0 }
     }
 
     others = vector_at(partners, 64 * v)
@@ -324,13 +427,11 @@ inline fn count_lags(
       invariant every e in d..lags_at_once { totals[e] == earlier[e] }
       invariant every e in 0..d { word_sum(totals[e]) <= word_sum(earlier[e]) + vector_bits }
       invariant every e in 0..d {
-        if are_copies {
-          word_sum(totals[e]) == word_sum(earlier[e]) + chunk.disagreed(e, v, v + 1)
-        }
+        word_sum(totals[e]) == word_sum(earlier[e]) + chunk.disagreed(e, v, v + 1)
       }
 
       mask = overlap(first.size, second.size, lag + d).mask(position + v * vector_bits - d)
-      proof if are_copies { masked_vector_counts(chunk, delayed, partners, d, v, mask) }
+      proof masked_vector_counts(chunk, delayed, partners, d, v, mask)
       totals[d] =
         each_word(k => totals[d][k] +% u64(((delayed[v][d][k] ^ others[k]) & mask[k]).count_ones()))
     }

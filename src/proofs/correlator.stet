@@ -300,3 +300,50 @@ proof fn whole_vectors_count(
     masked_vector_counts(chunk, delayed, partners, d, vectors - 1, [u64.max_value(); vector_words])
   }
 }
+
+// Where the chunk at `position` begins, for a comparison's lag number k.
+spec fn chunk_start(position: Int, k: Int) -> Int { position - k % lags_at_once }
+
+spec fn Tally.pairing(self, first: Stream, second: Stream, k: Int) -> Pairing {
+  Pairing { first, second, lag: @comparison.lags.first + k }
+}
+
+spec fn Tally.is_counted_at(self, k: Int, first: Stream, second: Stream, position: Int) -> Bool {
+  0 <= k < @disagreed.size
+    and @disagreed[k] == @pairing(first, second, k).disagreed_before(chunk_start(position, k))
+}
+
+// Whether each sample before the chunk at `position` has been counted once, and no other has.
+spec fn Tally.is_counted(self, first: Stream, second: Stream, position: Int) -> Bool {
+  every k in 0..@disagreed.size { @is_counted_at(k, first, second, position) }
+}
+
+spec fn Tally.is_like(self, other: Tally) -> Bool {
+  @comparison == other.comparison and @sizes == other.sizes
+}
+
+spec fn Tally.is_ready(self, first: Window, windows: [Window], position: Int) -> Bool {
+  @comparison.second < windows.size
+    and windows[@comparison.second].remembers(position + @comparison.lags.first)
+    and @is_counted(first.stream(), windows[@comparison.second].stream(), position)
+}
+
+proof fn nothing_past_the_end(pairing: Pairing, end: Int) {
+  require pairing.first.size <= end
+  decreases end - pairing.first.size
+  claim pairing.disagreed_before(end) == pairing.disagreed_before(pairing.first.size)
+
+  if end > pairing.first.size {
+    nothing_past_the_end(pairing, end - 1)
+    one_more_sample(pairing, end - 1)
+  }
+}
+
+proof fn stays_counted(tally: Tally, first: Stream, second: Stream, position: Int, later: Int) {
+  require tally.is_counted(first, second, position),
+    first.size + lags_at_once - 1 <= position <= later
+  claim every k in 0..tally.disagreed.size { tally.is_counted_at(k, first, second, later) } by {
+    nothing_past_the_end(tally.pairing(first, second, k), chunk_start(position, k))
+    nothing_past_the_end(tally.pairing(first, second, k), chunk_start(later, k))
+  }
+}
