@@ -65,7 +65,23 @@ pub type Correlator {
   ahead: Size,
   chunk_vectors: ChunkVectors,
   position: Size = 0,
+  asked: ProofOnly<List<Comparison>>,
 }
+  // There's a tally for each comparison that was asked for.
+  claim @rows.size == @windows.size and every comparison in @asked { comparison.first < @rows.size }
+  claim every first, row in @rows {
+    row.map(tally => tally.comparison) == @asked.filter(comparison => comparison.first == first)
+  }
+  // `behind` and `ahead` reach as far as any lag does.
+  claim @behind >= lags_at_once - 1
+  claim every first, row in @rows {
+    every tally in row { tally.fits(first, @windows, @behind, @ahead) }
+  }
+  // No sample is forgotten while a chunk still needs it, or counted before it has arrived.
+  claim every window in @windows { window.remembers(@position - @behind) }
+  claim every window in @windows { @position == 0 or window.has_arrived(@position + @ahead) }
+  // Each tally has counted each sample of the chunks so far exactly once.
+  claim every row in @rows { are_counted(row, @windows, @position) }
 
 // Two streams at one lag. Its methods say what comparing their samples singly would find.
 pub spec data Pairing { first: Stream, second: Stream, lag: Int }
@@ -78,10 +94,40 @@ pub spec fn Pairing.disagrees(self, i: Int) -> Bool {
   @has_partner(i) and @first.is_negative(i) != @second.is_negative(i + @lag)
 }
 
+pub spec fn Pairing.compared_before(self, end: Int) -> Int {
+  range_list(0, end).count(i => @has_partner(i))
+}
+
 pub spec fn Pairing.disagreed_before(self, end: Int) -> Int {
   opaque
   range_list(0, end).count(i => @disagrees(i))
 }
+
+// Whether this is what comparing every sample singly would find.
+pub spec fn Count.is_right(self, first: Stream, second: Stream) -> Bool {
+  pairing = Pairing { first, second, lag: @lag }
+  @compared == pairing.compared_before(first.size)
+    and @disagreed == pairing.disagreed_before(first.size)
+}
+
+// Whether `counts` gives the right count at each lag, for these streams.
+pub spec fn Tally.is_right(self, first: Stream, second: Stream) -> Bool {
+  @sizes.0 == first.size and @sizes.1 == second.size and every k in 0..@comparison.lags.size {
+    pairing = Pairing { first, second, lag: @comparison.lags.first + k }
+    @disagreed[k] == pairing.disagreed_before(first.size)
+  }
+}
+
+pub spec fn Tally.is_right_for(self, streams: [Stream]) -> Bool {
+  @comparison.first < streams.size
+    and @comparison.second < streams.size
+    and @is_right(streams[@comparison.first], streams[@comparison.second])
+}
+
+// Each stream, with all of the words that have been added to it.
+pub spec fn Correlator.streams(self) -> [Stream] { @windows.map(window => window.stream()) }
+
+pub spec fn Correlator.comparisons(self) -> [Comparison] { @asked }
 
 // Takes the size of each stream.
 pub fn Correlator.new(
@@ -89,8 +135,28 @@ pub fn Correlator.new(
   comparisons: [Comparison],
   chunk_vectors: ChunkVectors = most_vectors,
 ) -> Correlator {
+  claim result.streams().size == sizes.size
+  claim every n, stream in result.streams() { stream.size == sizes[n] and stream.words.size == 0 }
+  claim result.comparisons() == comparisons
+
+  // A list that grows leaves each smaller copy behind, so this is room for a chunk and some more.
+  var windows = sizes.map(size => Window { size })
+  for edit window in windows { window.words.reserve(chunk_vectors * vector_words * 5 / 4) }
+
   var rows = List.filled(sizes.size, List<Tally>()), behind = lags_at_once - 1, ahead = 0
-  for comparison in comparisons {
+  for at, comparison in comparisons {
+    invariant behind >= lags_at_once - 1 and ahead >= 0 and rows.size == sizes.size
+    invariant every earlier in comparisons[..at] { earlier.first < rows.size }
+    invariant every first, row in rows {
+      row.map(tally => tally.comparison) == comparisons[..at].filter(each => each.first == first)
+    }
+
+    invariant every first, row in rows {
+      every tally in row {
+        tally.fits(first, windows, behind, ahead) and every total in tally.disagreed { total == 0 }
+      }
+    }
+
     lags = comparison.lags
     rows[comparison.first].push(Tally {
       comparison,
@@ -101,51 +167,137 @@ pub fn Correlator.new(
     (behind, ahead) = (max(behind, -lags.first), max(ahead, lags.first + lags.size - 1))
   }
 
-  // A list that grows leaves each smaller copy behind, so this is room for a chunk and some more.
-  var windows = sizes.map(size => Window { size })
-  for edit window in windows { window.words.reserve(chunk_vectors * vector_words * 5 / 4) }
-  Correlator { windows, rows, behind, ahead, chunk_vectors }
+  prove every row in rows { are_counted(row, windows, 0) } by { zeros_are_counted(row, windows) }
+  Correlator { windows, rows, behind, ahead, chunk_vectors, asked: proof_only(comparisons) }
 }
 
 // Adds the next words of a stream. Bits past its last sample are ignored.
-pub fn Correlator.add(edit self, stream: Size, words: [u64]) { @windows[stream].add(words) }
+pub fn Correlator.add(edit self, stream: Size, words: [u64]) {
+  spec before = (old self).streams()
+  claim @streams().size == before.size and @comparisons() == (old self).comparisons()
+  claim every n, now in @streams() {
+    now.size == before[n].size
+      and now.words == if n == stream { before[n].words + words } else { before[n].words }
+  }
+
+  spec earlier = @windows
+  @windows[stream].add(words)
+  prove every first, row in @rows { are_counted(row, @windows, @position) } by {
+    new_words_change_nothing(row, first, earlier, @windows, @behind, @ahead, @position)
+  }
+}
 
 // Whether every sample of every stream has been counted.
 pub fn Correlator.is_finished(self) -> Bool {
+  claim if result {
+    every stream in @streams() { stream.size <= word_bits * stream.words.size }
+  }
+
   @windows.all(window => @position >= window.size + lags_at_once - 1)
 }
 
 // Counts every chunk that has fully arrived. The threads share the first streams, and each tally is
 // only ever added to by one of them.
 pub fn Correlator.count(edit self) {
+  claim @streams() == (old self).streams() and @comparisons() == (old self).comparisons()
+
   chunk_samples = @chunk_vectors * vector_bits
   while not @is_finished()
       and @windows.all(window => window.has(@position + chunk_samples + @ahead)) {
-    (windows, position, vectors) = (@windows, @position, @chunk_vectors)
-    @rows.parallel_each(
-      (first, edit row) => count_chunk(edit row, windows[first], windows, position, vectors)
-    )
-    @position += chunk_samples
-    for edit window in @windows { window.forget_before(@position - @behind) }
+    invariant @streams() == (old self).streams() and @comparisons() == (old self).comparisons()
+    invariant chunk_samples == @chunk_vectors * vector_bits
+
+    @count_next_chunk()
   }
+}
+
+fn Correlator.count_next_chunk(edit self) {
+  proved require every window in @windows {
+    window.has_arrived(@position + @chunk_vectors * vector_bits + @ahead)
+  }
+
+  claim @streams() == (old self).streams() and @comparisons() == (old self).comparisons()
+
+  count_rows(edit @rows, @windows, @position, @chunk_vectors)
+  @position += @chunk_vectors * vector_bits
+  forget_all(edit @windows, @position - @behind)
 }
 
 // Returns the tallies in order of their first streams, and otherwise as they were given.
 pub fn Correlator.finish(take self) -> List<Tally> {
   require @is_finished()
+  spec streams = (old self).streams()
+  claim every wanted: Comparison {
+    result.map(tally => tally.comparison).count_of(wanted)
+      == (old self).comparisons().count_of(wanted)
+  }
 
+  claim every tally in result { tally.is_right_for(streams) }
+
+  prove every first in 0..@rows.size {
+    every tally in @rows[first] { tally.is_right_for(streams) }
+  } by {
+    finished_row_is_right(self, first)
+  }
+
+  spec asked = @asked
   var tallies = List<Tally>()
-  for row in take @rows { tallies.append(row) }
+  for first, row in take @rows {
+    invariant every tally in tallies { tally.is_right_for(streams) }
+    invariant every wanted: Comparison {
+      tallies.map(tally => tally.comparison).count_of(wanted)
+        == if wanted.first < first { asked.count_of(wanted) } else { 0 }
+    }
+
+    tallies.append(row)
+  }
+
   tallies
 }
 
 // Returns a count for each lag, in order.
 pub fn Tally.counts(self) -> List<Count> {
+  claim result.size == @comparison.lags.size
+  claim every k, count in result { count.lag == @comparison.lags.first + k }
+  claim every first: Stream {
+    every second: Stream {
+      if @is_right(first, second) {
+        every count in result { count.is_right(first, second) }
+      }
+    }
+  }
+
   lags = @comparison.lags
   List.filled_by(lags.size, k => {
     compared = overlap(@sizes.0, @sizes.1, lags.first + k).size()
     Count { lag: lags.first + k, compared, disagreed: @disagreed[k] }
   })
+}
+
+fn count_rows(edit rows: [List<Tally>], windows: [Window], position: Size, vectors: ChunkVectors) {
+  spec next = position + vectors * vector_bits
+  proved require every first, row in rows { is_ready(row, first, windows, position) }
+  claim every n, row in rows {
+    are_alike(row, (old rows)[n]) and are_counted(row, windows, next)
+  }
+
+  rows.parallel_each((first, edit row) => {
+    invariant every n in first..rows.size { identical(rows[n], (old rows)[n]) }
+    invariant every n in 0..first {
+      are_alike(rows[n], (old rows)[n]) and are_counted(rows[n], windows, next)
+    }
+
+    count_chunk(edit row, first, windows, position, vectors)
+  })
+}
+
+fn forget_all(edit windows: [Window], sample: Int) {
+  claim every n, window in windows {
+    identical(window.stream(), (old windows)[n].stream())
+      and (window.remembers(sample) or not (old windows)[n].remembers(sample))
+  }
+
+  for edit window in windows { window.forget_before(sample) }
 }
 
 // Returns the samples of the first stream that have a partner in the second.
@@ -180,6 +332,8 @@ spec fn Window.stream(self) -> Stream { Stream { words: @arrived, size: @size } 
 // Whether none of the stream's samples from this one on has been forgotten.
 spec fn Window.remembers(self, sample: Int) -> Bool { @first_word * word_bits <= max(sample, 0) }
 
+spec fn Window.has_arrived(self, end: Int) -> Bool { min(end, @size) <= word_bits * @arrived.size }
+
 fn Window.add(edit self, words: [u64]) {
   claim @arrived == old @arrived + words
   claim @size == old @size and @first_word == old @first_word
@@ -189,7 +343,11 @@ fn Window.add(edit self, words: [u64]) {
 }
 
 // Whether all of the stream's samples before this one have arrived.
-fn Window.has(self, end: Int) -> Bool { (@first_word + @words.size) * word_bits >= min(end, @size) }
+fn Window.has(self, end: Int) -> Bool {
+  claim result == @has_arrived(end)
+
+  (@first_word + @words.size) * word_bits >= min(end, @size)
+}
 
 fn Window.forget_before(edit self, sample: Int) {
   claim identical(@stream(), (old self).stream())
@@ -244,32 +402,20 @@ inline fn fill_words(edit bytes: [u8], word: fn(Int) -> u64) {
 // `position - d` on, so each lag's chunks begin at its own remainder, and still leave no gap.
 simd fn count_chunk(
   edit row: [Tally],
-  first: Window,
+  first: Size,
   windows: [Window],
   position: Size,
   most: ChunkVectors,
 ) {
   spec next = position + most * vector_bits
-  proved require first.remembers(position - (lags_at_once - 1))
-  proved require every tally in row { tally.is_ready(first, windows, position) }
-  claim every t, tally in row {
-    tally.is_like((old row)[t])
-      and tally.is_counted(first.stream(), windows[tally.comparison.second].stream(), next)
-  }
+  proved require is_ready(row, first, windows, position)
+  claim are_alike(row, old row) and are_counted(row, windows, next)
 
   simd512.enable()
-  vectors = min(most, (first.size + lags_at_once - 1 - position).ceil_div(vector_bits))
+  vectors = min(most, (windows[first].size + lags_at_once - 1 - position).ceil_div(vector_bits))
   if vectors <= 0 or row.is_empty() {
-    prove every tally in row {
-      tally.is_counted(first.stream(), windows[tally.comparison.second].stream(), next)
-    } by {
-      stays_counted(
-        tally,
-        first.stream(),
-        windows[tally.comparison.second].stream(),
-        position,
-        next,
-      )
+    prove every tally in row { tally.is_counted(windows, next) } by {
+      stays_counted(tally, windows, position, next)
     }
 
     return
@@ -278,18 +424,16 @@ simd fn count_chunk(
   var delayed = [[[u64(0); vector_words]; lags_at_once]; most_vectors]
   var bytes = [u8(0); (most_vectors * vector_bits + lags_per_copy) / 8]
   copied = (vectors * vector_bits + lags_per_copy) / 8
-  first.copy_delayed(position, edit delayed[..vectors], edit bytes[..copied])
+  windows[first].copy_delayed(position, edit delayed[..vectors], edit bytes[..copied])
   for t, edit tally in row {
     invariant every u in t..row.size { identical(row[u], (old row)[u]) }
     invariant every u in 0..t {
-      row[u].is_like((old row)[u])
-        and row[u].is_counted(first.stream(), windows[row[u].comparison.second].stream(), next)
+      row[u].is_like((old row)[u]) and row[u].is_counted(windows, next)
     }
 
-    second = windows[tally.comparison.second]
-    tally.add_chunk(delayed[..vectors], first, second, position, edit bytes[..copied])
+    tally.add_chunk(delayed[..vectors], windows, position, edit bytes[..copied])
     proof if vectors < most {
-      stays_counted(tally, first.stream(), second.stream(), position + vectors * vector_bits, next)
+      stays_counted(tally, windows, position + vectors * vector_bits, next)
     }
   }
 }
@@ -340,49 +484,34 @@ inline fn Window.copy_delayed(
 inline fn Tally.add_chunk(
   edit self,
   delayed: [[Vector; lags_at_once]],
-  first: Window,
-  second: Window,
+  windows: [Window],
   position: Size,
   edit bytes: [u8],
 ) {
   require bytes.size == 64 * delayed.size + lags_per_copy / 8
-  proved require copies_spell(delayed, first.stream(), position)
-  proved require second.remembers(position + @comparison.lags.first)
-  proved require @is_counted(first.stream(), second.stream(), position)
-  claim @is_like(old self)
-  claim @is_counted(first.stream(), second.stream(), position + delayed.size * vector_bits)
+  spec next = position + delayed.size * vector_bits
+  proved require @is_counted(windows, position)
+  proved require copies_spell(delayed, windows[@comparison.first].stream(), position)
+  proved require windows[@comparison.second].remembers(position + @comparison.lags.first)
+  claim @is_like(old self) and @is_counted(windows, next)
 
-  lags = @comparison.lags
+  (first, second, lags) =
+    (windows[@comparison.first], windows[@comparison.second], @comparison.lags)
   for group in 0..@disagreed.size / lags_at_once {
-    spec next = position + delayed.size * vector_bits
+    spec copied_lag = lags.first + (group - group % groups_per_copy) * lags_at_once
 
     invariant @is_like(old self)
     invariant every k in 0..@disagreed.size {
-      @is_counted_at(
-        k,
-        first.stream(),
-        second.stream(),
-        if k < group * lags_at_once { next } else { position },
-      )
+      @is_counted_at(k, windows, if k < group * lags_at_once { next } else { position })
     }
 
     invariant group % groups_per_copy == 0
-      or bytes_spell(
-        bytes,
-        second.stream(),
-        position + lags.first + (group - group % groups_per_copy) * lags_at_once,
-      )
+      or bytes_spell(bytes, second.stream(), position + copied_lag)
 
     (done, skipped) = (group * lags_at_once, group % groups_per_copy)
     if skipped == 0 { second.copy_to(position + lags.first + done, edit bytes) }
-    counted = count_lags(
-      delayed,
-      bytes[skipped..][..64 * delayed.size],
-      first,
-      second,
-      lags.first + done,
-      position,
-    )
+    partners = bytes[skipped..][..64 * delayed.size]
+    counted = count_lags(delayed, partners, first, second, lags.first + done, position)
     for d, edit total in @disagreed[done..done + lags_at_once] { total += Int(counted[d]) }
   }
 }
