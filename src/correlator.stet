@@ -137,7 +137,7 @@ pub fn Correlator.new(
 ) -> Correlator {
   claim result.streams().size == sizes.size
   claim every n, stream in result.streams() { stream.size == sizes[n] and stream.words.size == 0 }
-  claim result.comparisons() == comparisons
+  claim result.comparisons() == comparisons and result.position == 0
 
   // A list that grows leaves each smaller copy behind, so this is room for a chunk and some more.
   var windows = sizes.map(size => Window { size })
@@ -217,10 +217,34 @@ fn Correlator.count_next_chunk(edit self) {
   }
 
   claim @streams() == (old self).streams() and @comparisons() == (old self).comparisons()
+  claim @position == old @position + @chunk_vectors * vector_bits
 
   count_rows(edit @rows, @windows, @position, @chunk_vectors)
   @position += @chunk_vectors * vector_bits
   forget_all(edit @windows, @position - @behind)
+}
+
+// Where the chunk at `position` begins, at a comparison's lag number k. It ends where the next
+// begins.
+spec fn chunk_start(position: Int, k: Int) -> Int { position - k % lags_at_once }
+
+// At every lag, each sample falls in exactly one chunk, and that one is counted before the
+// correlator is finished.
+pub proof fn each_sample_is_in_one_chunk(
+  correlator: Correlator,
+  stream: Size,
+  sample: Size,
+  k: Size,
+) {
+  require stream < correlator.windows.size, sample < correlator.windows[stream].size
+
+  spec step = correlator.chunk_vectors * vector_bits
+  spec own = (sample + k % lags_at_once) / step
+  claim every chunk: Size {
+    (chunk_start(chunk * step, k) <= sample < chunk_start((chunk + 1) * step, k)) == (chunk == own)
+  }
+
+  claim if correlator.is_finished() { own * step < correlator.position }
 }
 
 // Returns the tallies in order of their first streams, and otherwise as they were given.

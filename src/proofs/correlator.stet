@@ -301,9 +301,6 @@ proof fn whole_vectors_count(
   }
 }
 
-// Where the chunk at `position` begins, for a comparison's lag number k.
-spec fn chunk_start(position: Int, k: Int) -> Int { position - k % lags_at_once }
-
 // The tally's streams, at its lag number k.
 spec fn Tally.pairing(self, windows: [Window], k: Int) -> Pairing {
   require @has_streams(windows)
