@@ -5,7 +5,7 @@ import ./correlator { Comparison, Correlator, Count, Lags, Tally }
 import ./imaging { Image, PixelsPerArcminute }
 import ./painting { Canvas, Measurement, Painter, Total }
 import ./receivers { Listener, Noise }
-import ./signs { Signs, word_bits }
+import ./signs { Signs, Stream, word_bits }
 import ./sky { Source }
 import ./spectrum { Spectrometer }
 import ./telescope {
@@ -147,14 +147,58 @@ fn Observer.listen_and_count(
   }
 
   var listener = Listener.new(places, @sources, @plan.noise, job.seed, job.threads)
-  var correlator = Correlator.new(
-    List.filled(places.size, samples),
-    @plan.telescope.pairs().map(pair => comparison(pair, places, @plan.lags)),
-  )
-  var heard = List.filled(places.size, List<u64>()), streams = List<Signs>()
+  comparisons = @plan.telescope.pairs().map(pair => comparison(pair, places, @plan.lags))
+  correlate(edit listener, places.size, samples, comparisons, kept)
+}
+
+// Listens until each antenna has this many samples. Returns the first `kept` of each one's signs,
+// and the tallies of them all.
+fn correlate(
+  edit listener: Listener,
+  antennas: Size,
+  samples: Size,
+  comparisons: [Comparison],
+  kept: Size,
+) -> (List<Signs>, List<Tally>) {
+  proved require listener.recorded.size == antennas
+    and every words in listener.recorded { words.size == 0 }
+  claim listener.recorded.size == antennas and result.0.size == antennas
+  claim every antenna, signs in result.0 {
+    signs.size == kept and signs.words.is_prefix_of(listener.recorded[antenna])
+  }
+
+  claim every words in listener.recorded { samples <= word_bits * words.size }
+  claim every tally in result.1 { tally.is_right_for(streams_of(listener, samples)) }
+  claim every wanted: Comparison {
+    result.1.map(tally => tally.comparison).count_of(wanted) == comparisons.count_of(wanted)
+  }
+
+  var correlator = Correlator.new(List.filled(antennas, samples), comparisons)
+  var heard = List.filled(antennas, List<u64>()), streams = List<Signs>()
   while not correlator.is_finished() {
+    invariant listener.recorded.size == antennas and heard.size == antennas
+    invariant correlator.streams().size == antennas and correlator.comparisons() == comparisons
+    invariant every n, stream in correlator.streams() {
+      stream.size == samples and stream.words == listener.recorded[n]
+    }
+
+    invariant every n, words in heard {
+      words == listener.recorded[n].first_items(kept.ceil_div(word_bits))
+    }
+
+    spec before = listener.recorded
     listener.hear_block()
     for antenna, edit words in heard {
+      invariant correlator.streams().size == antennas and correlator.comparisons() == comparisons
+      invariant every n, stream in correlator.streams() {
+        stream.size == samples
+          and stream.words == if n < antenna { listener.recorded[n] } else { before[n] }
+      }
+
+      invariant every n in 0..heard.size {
+        heard[n] == correlator.streams()[n].words.first_items(kept.ceil_div(word_bits))
+      }
+
       latest = listener.latest_words(antenna)
       correlator.add(antenna, latest)
       words.extend(latest.first_items(kept.ceil_div(word_bits) - words.size))
@@ -163,8 +207,22 @@ fn Observer.listen_and_count(
     correlator.count()
   }
 
-  for words in take heard { streams.push(Signs.new(words, kept)) }
+  prove correlator.streams() == streams_of(listener, samples)
+  for antenna, words in take heard {
+    invariant streams.size == antenna
+    invariant every n, signs in streams {
+      signs.size == kept and signs.words.is_prefix_of(listener.recorded[n])
+    }
+
+    streams.push(Signs.new(words, kept))
+  }
+
   (streams, correlator.finish())
+}
+
+// All that the listener has heard, as streams of this many samples.
+spec fn streams_of(listener: Listener, samples: Int) -> [Stream] {
+  listener.recorded.map(words => Stream { words, size: samples })
 }
 
 fn Observer.blank_total(self) -> Total {

@@ -56,13 +56,14 @@ type Receiver {
 type Crew { mixes: [Block; 2], scratch: Box<Scratch> }
 
 // The whole array during one snapshot. `blocks` has each source's latest block, and `heard` counts
-// the blocks so far.
+// the blocks so far. Proofs keep all of each antenna's words in `recorded`.
 pub type Listener {
   waves: List<Normals>,
   blocks: List<Block>,
   receivers: List<Receiver>,
   crews: List<Crew>,
   heard: Size = 0,
+  pub readonly recorded: ProofOnly<List<List<u64>>>,
 }
 
 // Every source and receiver draws from its own generator, so the streams don't depend on which
@@ -74,6 +75,8 @@ pub fn Listener.new(
   seed: u64,
   crews: CrewCount,
 ) -> Listener {
+  claim result.recorded.size == places.size and every words in result.recorded { words.size == 0 }
+
   // Signs don't depend on the scale, and this one keeps any power within an F32's range.
   var loudest = max(noise, F64.smallest_normal()), power = 0.0
   for source in sources { loudest = max(loudest, source.brightness) }
@@ -87,6 +90,7 @@ pub fn Listener.new(
       mixes: [Block.new(); 2],
       scratch: Scratch.new(),
     }),
+    recorded: proof_only(places.map(_ => List<u64>())),
   }
 
   noise_volts = (noise / loudest).sqrt()
@@ -121,6 +125,9 @@ fn tolerance(noise_volts: F64, signal_volts: F64, sources: Size) -> F32 {
 
 // Moves every antenna on by a block.
 pub fn Listener.hear_block(edit self) {
+  claim @recorded.size == old @recorded.size
+  claim every antenna, words in @recorded { words == (old @recorded)[antenna] + @latest(antenna) }
+
   edit waves = @waves
   edit blocks = @blocks
   edit receivers = @receivers
@@ -136,10 +143,20 @@ pub fn Listener.hear_block(edit self) {
   })
 
   @heard += 1
+  @recorded =
+    proof_only(range_list(0, @recorded.size).map(antenna => @recorded[antenna] + @latest(antenna)))
 }
 
 // Returns the signs that the latest block added to an antenna's stream.
-pub fn Listener.latest_words(self, antenna: Size) -> [u64] { @receivers[antenna].words }
+pub fn Listener.latest_words(self, antenna: Size) -> [u64] {
+  claim result == @latest(antenna)
+
+  @receivers[antenna].words
+}
+
+pub spec fn Listener.latest(self, antenna: Int) -> [u64] {
+  if 0 <= antenna < @receivers.size { @receivers[antenna].words } else { [] }
+}
 
 fn Crew.emit(edit self, edit waves: [Normals], edit blocks: [Block]) {
   for i, edit wave in waves {

@@ -18,10 +18,18 @@ pub spec fn Stream.is_negative(self, at: Int) -> Bool {
   0 <= at < word_bits * @words.size and has_bit(@words[at / word_bits], at % word_bits)
 }
 
+// Whether the first `count` samples are the same.
+pub spec fn Stream.begins_like(self, other: Stream, count: Int) -> Bool {
+  every at in 0..count { @is_negative(at) == other.is_negative(at) }
+}
+
+pub spec fn Signs.stream(self) -> Stream { Stream { words: @words, size: @size } }
+
 pub fn Signs.new(take words: List<u64>, size: Size) -> Signs { Signs { words, size } }
 
 pub fn Signs.is_negative(self, at: Size) -> Bool {
   require at < @size
+  claim result == @stream().is_negative(at)
 
   (@words[at / word_bits] >> (at % word_bits)) & 1 == 1
 }
@@ -29,6 +37,10 @@ pub fn Signs.is_negative(self, at: Size) -> Bool {
 // Writes the first `count` samples as + and -.
 pub fn Signs.spell(self, count: Size) -> Text {
   require count <= @size
+  claim result.size == count
+  claim every at in 0..count {
+    result[at] == if @stream().is_negative(at) { '-' } else { '+' }
+  }
 
   var text = ""
   for at in 0..count {
