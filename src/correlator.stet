@@ -263,6 +263,33 @@ pub fn Correlator.finish(take self) -> List<Tally> {
   tallies
 }
 
+// The words past a stream's last sample make no difference.
+pub proof fn only_samples_matter(tally: Tally, streams: [Stream], others: [Stream]) {
+  require tally.is_right_for(streams), streams.size == others.size
+  require every n, stream in streams { stream.has_samples_of(others[n]) }
+  claim tally.is_right_for(others)
+
+  Comparison { first, second, lags } = tally.comparison
+  prove every k in 0..lags.size {
+    Pairing {
+      first: streams[first],
+      second: streams[second],
+      lag: lags.first + k,
+    }.disagreed_before(tally.sizes.0)
+      == Pairing {
+        first: others[first],
+        second: others[second],
+        lag: lags.first + k,
+      }.disagreed_before(tally.sizes.0)
+  } by {
+    same_samples_same_count(
+      Pairing { first: streams[first], second: streams[second], lag: lags.first + k },
+      Pairing { first: others[first], second: others[second], lag: lags.first + k },
+      tally.sizes.0,
+    )
+  }
+}
+
 // Returns a count for each lag, in order.
 pub fn Tally.counts(self) -> List<Count> {
   claim result.size == @comparison.lags.size

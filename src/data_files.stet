@@ -4,6 +4,8 @@ import ./observation { Snapshot }
 
 // The files aren't synced, since the same command makes them again.
 pub fn save(folder: Path, snapshot: Snapshot) {
+  proved require snapshot.is_right()
+
   number = snapshot.index.zero_pad(3)
   io.save_with("{folder}/signs-{number}.txt", durable: false, add => {
     for stream in snapshot.streams { add("{stream.spell(stream.size)}\n") }

@@ -1,4 +1,6 @@
 // Runs a whole observation: for each snapshot it listens, correlates and adds to the map.
+part observation/proofs
+
 import parallel
 import random
 import ./correlator { Comparison, Correlator, Count, Lags, Tally }
@@ -47,6 +49,30 @@ data Outcome { snapshot: Snapshot, canvas: Canvas }
 
 // How far a survey has got. `first` is the first snapshot, once it's finished.
 type Agenda { seeds: random.Rng, total: Total, started: Size = 0, first: Snapshot? = none }
+
+// Whether it has every two antennas exactly once, and each count is what comparing their signs
+// singly would find.
+pub spec fn Snapshot.is_right(self) -> Bool {
+  has_each_pair_once(@pairs.map(counted => counted.pair), @streams.size)
+    and every counted in @pairs {
+      every count in counted.counts {
+        count.is_right(
+          @streams[counted.pair.first].stream(),
+          @streams[counted.pair.second].stream(),
+        )
+      }
+    }
+}
+
+pub spec fn has_each_pair_once(pairs: [Pair], antennas: Int) -> Bool {
+  (every pair in pairs { pair.first < pair.second < antennas })
+    and (every pair: Pair {
+      if pair.first < pair.second < antennas { pairs.has(pair) }
+    })
+    and every i in 0..pairs.size {
+      every j in i + 1..pairs.size { pairs[i] != pairs[j] }
+    }
+}
 
 // Whether every pair has samples to compare at every lag, however far apart its antennas are.
 pub fn is_long_enough(samples: Size, snapshots: SnapshotCount, lags: LagCount) -> Bool {
@@ -113,6 +139,14 @@ fn Observer.new(plan: Plan, sources: [Source], scale: PixelsPerArcminute) -> Obs
 }
 
 fn Observer.take_snapshot(self, job: Job, detail: Detail) -> Outcome {
+  claim result.snapshot.index == job.index
+  claim every counted in result.snapshot.pairs { counted.counts.size == @plan.lags }
+  claim if detail is :everything {
+    result.snapshot.is_right()
+      and result.snapshot.streams.size == @plan.telescope.size()
+      and every stream in result.snapshot.streams { stream.size == @plan.samples_in(job.index) }
+  }
+
   hours = hours_observed * ((F64(job.index) + 0.5) / F64(@plan.snapshots) - 0.5)
   places = @plan.telescope.places(hours)
   (streams, tallies) = @listen_and_count(job, places, detail)
@@ -131,6 +165,7 @@ fn Observer.take_snapshot(self, job: Job, detail: Detail) -> Outcome {
   }
 
   pairs = kept.map(tally => pair_counts(tally, places))
+  prove pairs.map(counted => counted.pair) == kept.map(tally => pair_of(tally.comparison))
   Outcome { snapshot: Snapshot { index: job.index, hours, streams, pairs }, canvas }
 }
 
@@ -140,15 +175,36 @@ fn Observer.listen_and_count(
   places: [SkyVector],
   detail: Detail,
 ) -> (List<Signs>, List<Tally>) {
-  samples = share(@plan.samples, @plan.snapshots, job.index)
+  proved require places.size == @plan.telescope.size()
+  claim result.0.size == places.size
+  claim has_each_pair_once(result.1.map(tally => pair_of(tally.comparison)), places.size)
+  claim every tally in result.1 { tally.comparison.lags.size == @plan.lags }
+  claim before correlate(_, _, wanted, _, _) { wanted == @plan.samples_in(job.index) }
+
+  claim if detail is :everything {
+    every signs in result.0 { signs.size == @plan.samples_in(job.index) }
+  }
+
+  claim if detail is :everything { are_right(result.1, result.0) }
+
+  samples = @plan.samples_in(job.index)
   kept = match detail {
     :glimpse => word_bits
     :everything => samples
   }
 
   var listener = Listener.new(places, @sources, @plan.noise, job.seed, job.threads)
-  comparisons = @plan.telescope.pairs().map(pair => comparison(pair, places, @plan.lags))
-  correlate(edit listener, places.size, samples, comparisons, kept)
+  pairs = @plan.telescope.pairs()
+  comparisons = pairs.map(pair => comparison(pair, places, @plan.lags))
+  (streams, tallies) = correlate(edit listener, places.size, samples, comparisons, kept)
+  prove comparisons.map(each => pair_of(each)) == pairs
+  proof same_comparisons_same_pairs(tallies, comparisons, places.size)
+  prove every tally in tallies { comparisons.has(tally.comparison) }
+  proof if kept == samples {
+    kept_signs_are_enough(tallies, streams_of(listener, samples), streams)
+  }
+
+  (streams, tallies)
 }
 
 // Listens until each antenna has this many samples. Returns the first `kept` of each one's signs,
@@ -169,9 +225,7 @@ fn correlate(
 
   claim every words in listener.recorded { samples <= word_bits * words.size }
   claim every tally in result.1 { tally.is_right_for(streams_of(listener, samples)) }
-  claim every wanted: Comparison {
-    result.1.map(tally => tally.comparison).count_of(wanted) == comparisons.count_of(wanted)
-  }
+  claim is_permutation(result.1.map(tally => tally.comparison), comparisons)
 
   var correlator = Correlator.new(List.filled(antennas, samples), comparisons)
   var heard = List.filled(antennas, List<u64>()), streams = List<Signs>()
@@ -236,6 +290,8 @@ fn Observer.normalized(self, total: Total) -> Image {
   image
 }
 
+fn Plan.samples_in(self, snapshot: Int) -> Int { share(@samples, @snapshots, snapshot) }
+
 // Returns how many of the samples one snapshot takes. The earlier ones take what's left over.
 fn share(samples: Size, snapshots: SnapshotCount, index: Int) -> Int {
   claim samples / snapshots <= result <= samples / snapshots + 1
@@ -247,14 +303,6 @@ pub proof fn shares_add_up(samples: Size, snapshots: SnapshotCount) {
   claim range_list(0, snapshots).sum(index => share(samples, snapshots, index)) == samples
 
   first_shares(samples, snapshots, snapshots)
-}
-
-proof fn first_shares(samples: Size, snapshots: SnapshotCount, count: Int) {
-  require count >= 0
-  claim range_list(0, count).sum(index => share(samples, snapshots, index))
-    == count * (samples / snapshots) + min(count, samples % snapshots)
-
-  if count > 0 { first_shares(samples, snapshots, count - 1) }
 }
 
 // The lags follow the field across the sky: the middle one is the delay of the field's center.
@@ -269,7 +317,9 @@ fn comparison(pair: Pair, places: [SkyVector], lags: LagCount) -> Comparison {
   }
 }
 
+fn pair_of(compared: Comparison) -> Pair { Pair { first: compared.first, second: compared.second } }
+
 fn pair_counts(tally: Tally, places: [SkyVector]) -> PairCounts {
-  pair = Pair { first: tally.comparison.first, second: tally.comparison.second }
+  pair = pair_of(tally.comparison)
   PairCounts { pair, baseline: places[pair.second] - places[pair.first], counts: tally.counts() }
 }

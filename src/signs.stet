@@ -18,9 +18,8 @@ pub spec fn Stream.is_negative(self, at: Int) -> Bool {
   0 <= at < word_bits * @words.size and has_bit(@words[at / word_bits], at % word_bits)
 }
 
-// Whether the first `count` samples are the same.
-pub spec fn Stream.begins_like(self, other: Stream, count: Int) -> Bool {
-  every at in 0..count { @is_negative(at) == other.is_negative(at) }
+pub spec fn Stream.has_samples_of(self, other: Stream) -> Bool {
+  @size == other.size and every at in 0..@size { @is_negative(at) == other.is_negative(at) }
 }
 
 pub spec fn Signs.stream(self) -> Stream { Stream { words: @words, size: @size } }
