@@ -1,5 +1,5 @@
 // Runs a whole observation: for each snapshot it listens, correlates and adds to the map.
-part observation/proofs
+part observation/agenda, observation/proofs
 
 import parallel
 import random
@@ -45,10 +45,8 @@ type Observer { plan: Plan, sources: [Source], spectrometer: Spectrometer, paint
 // A snapshot to take, and how many threads may share it.
 data Job { index: Size, seed: u64, threads: ThreadCount }
 
-data Outcome { snapshot: Snapshot, canvas: Canvas }
-
-// How far a survey has got. `first` is the first snapshot, once it's finished.
-type Agenda { seeds: random.Rng, total: Total, started: Size = 0, first: Snapshot? = none }
+// `samples` is how many each antenna took.
+data Outcome { snapshot: Snapshot, canvas: Canvas, samples: Size }
 
 // Whether it has every two antennas exactly once, and each count is what comparing their signs
 // singly would find.
@@ -88,9 +86,19 @@ pub fn observe<E>(
   threads: ThreadCount,
   inspect: fn(Snapshot) fails E,
 ) -> Image {
+  // Each snapshot is taken once, in order, with the seed that a survey would give it.
+  claim before Observer.take_snapshot(_, job, _) {
+    job.index == Observer.take_snapshot.calls.size and job.seed == seed_of(plan.seed, job.index)
+  }
+
+  claim if succeeds { Observer.take_snapshot.calls.size == plan.snapshots }
+
   observer = Observer.new(plan, sources, scale)
   var total = observer.blank_total(), seeds = random.new(plan.seed)
   for index in 0..plan.snapshots {
+    invariant Observer.take_snapshot.calls.size == index
+    invariant identical(seeds, seeds_after(plan.seed, index))
+
     outcome = observer.take_snapshot(Job { index, seed: seeds.next(), threads }, :everything)
     total.add(outcome.canvas)
     inspect(outcome.snapshot)
@@ -109,28 +117,16 @@ pub fn survey(
 ) -> (Image, Snapshot) {
   observer = Observer.new(plan, sources, scale)
   agenda = parallel.work_through(
-    Agenda { seeds: random.new(plan.seed), total: observer.blank_total() },
+    Agenda.new(plan, observer.blank_total()),
     at_once: threads,
-    next: (edit agenda) => agenda.next(plan.snapshots, threads),
+    next: (edit agenda) => agenda.next(threads),
     run: (take job) => observer.take_snapshot(job, :glimpse),
     finish: (edit agenda, take outcome) => agenda.finish(outcome),
   )
 
+  // A proof can't see that `work_through` finishes each job that it takes.
+  if agenda.samples_taken != plan.samples { panic("a snapshot was lost or repeated") }
   (observer.normalized(agenda.total), agenda.first else panic("there's at least one snapshot"))
-}
-
-// If the last round has fewer snapshots than there are threads, the threads share them.
-fn Agenda.next(edit self, snapshots: SnapshotCount, threads: ThreadCount) -> Job? {
-  if @started >= snapshots { return none }
-  in_round = min(snapshots - @started.round_down(threads), threads)
-  job = Job { index: @started, seed: @seeds.next(), threads: threads.ceil_div(in_round) }
-  @started += 1
-  job
-}
-
-fn Agenda.finish(edit self, take outcome: Outcome) {
-  @total.add(outcome.canvas)
-  if outcome.snapshot.index == 0 { @first = outcome.snapshot }
 }
 
 fn Observer.new(plan: Plan, sources: [Source], scale: PixelsPerArcminute) -> Observer {
@@ -166,7 +162,11 @@ fn Observer.take_snapshot(self, job: Job, detail: Detail) -> Outcome {
 
   pairs = kept.map(tally => pair_counts(tally, places))
   prove pairs.map(counted => counted.pair) == kept.map(tally => pair_of(tally.comparison))
-  Outcome { snapshot: Snapshot { index: job.index, hours, streams, pairs }, canvas }
+  Outcome {
+    snapshot: Snapshot { index: job.index, hours, streams, pairs },
+    canvas,
+    samples: @plan.samples_in(job.index),
+  }
 }
 
 fn Observer.listen_and_count(
@@ -179,6 +179,8 @@ fn Observer.listen_and_count(
   claim result.0.size == places.size
   claim has_each_pair_once(result.1.map(tally => pair_of(tally.comparison)), places.size)
   claim every tally in result.1 { tally.comparison.lags.size == @plan.lags }
+  claim correlate.calls.size == 1
+  claim before Listener.new(_, _, _, seed, _) { seed == job.seed }
   claim before correlate(_, _, wanted, _, _) { wanted == @plan.samples_in(job.index) }
 
   claim if detail is :everything {

@@ -91,15 +91,15 @@ test "a survey has an observation's map, and the start of its first snapshot, on
 test "snapshots that finish in any order make the same map" (seed: u64) {
   plan = Plan { ..small_plan(1.0, 8, antennas: 2), samples: 10 * 600, snapshots: 10, lags: 16 }
   observer = Observer.new(plan, [], 1)
-  var agenda = Agenda { seeds: random.new(plan.seed), total: observer.blank_total() }
+  var agenda = Agenda.new(plan, observer.blank_total())
   var running = List<Job>(), rng = random.new(seed)
   loop {
-    while running.size < 4 and agenda.next(plan.snapshots, 4) is some(job) { running.push(job) }
+    while running.size < 4 and agenda.next(4) is some(job) { running.push(job) }
     if running.is_empty() { break }
     agenda.finish(observer.take_snapshot(running.remove(rng.below(running.size)), :glimpse))
   }
 
-  expect agenda.started == 10 and agenda.first?.index == 0
+  expect agenda.started == 10 and agenda.samples_taken == plan.samples and agenda.first?.index == 0
   expect observer.normalized(agenda.total).pixels == survey(plan, [], 1, 1).0.pixels
 }
 
