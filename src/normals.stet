@@ -18,7 +18,13 @@ pub const longest_read = 6720
 
 // The stream's numbers from `position` on are `held`, and then those of the draws. The first
 // `spent` of those went into an earlier number.
-pub type Normals { draws: Draws, spent: Size, position: Int, held: List<F32>, marks: List<Mark> }
+pub type Normals {
+  draws: Draws,
+  spent: Size,
+  pub readonly position: Int,
+  held: List<F32>,
+  marks: List<Mark>,
+}
 
 // The generator whose next normal number is the one at `position`.
 data Mark { position: Int, rng: Rng }
@@ -39,6 +45,7 @@ pub fn Scratch.new() -> Box<Scratch> { Box.of(Scratch { batch: Batch.new() }) }
 // The generator's first number is at position 0, and the stream begins with `silence` zeros.
 pub fn Normals.new(take rng: Rng, silence: Size = 0) -> Normals {
   require silence <= longest_read
+  claim result.position == -silence
 
   var stream = Normals { draws: Draws.new(rng), spent: 0, position: -silence, held: [], marks: [] }
 
@@ -53,6 +60,7 @@ pub fn Normals.new(take rng: Rng, silence: Size = 0) -> Normals {
 // Puts the next `count` numbers at the start of `scratch.numbers`, and moves on by `step` of them.
 pub fn Normals.read(edit self, count: Size, step: Size, edit scratch: Scratch) {
   require step <= count <= longest_read
+  claim @position == old @position + step
 
   @marks.remove_range(0, max(@marks.partition_point(mark => mark.position <= @position) - 1, 0))
   var made = @held.size

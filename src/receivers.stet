@@ -65,6 +65,9 @@ pub type Listener {
   heard: Size = 0,
   pub readonly recorded: ProofOnly<List<List<u64>>>,
 }
+  // However many crews share them, every source and receiver moves on exactly once in each block.
+  claim every wave in @waves { wave.position == @heard * block_samples }
+  claim every receiver in @receivers { receiver.position() == @heard * block_samples }
 
 // Every source and receiver draws from its own generator, so the streams don't depend on which
 // thread makes them.
@@ -134,11 +137,19 @@ pub fn Listener.hear_block(edit self) {
   edit crews = @crews
   waves_each = max(waves.size.ceil_div(crews.size), 1)
   parallel.each_index(waves.size.ceil_div(waves_each), k => {
+    invariant every n, wave in waves {
+      wave.position == (@heard + Int(n < k * waves_each)) * block_samples
+    }
+
     crews[k].emit(edit waves.chunk_up_to(k, waves_each), edit blocks.chunk_up_to(k, waves_each))
   })
 
   (first, receivers_each) = (@heard * block_samples, max(receivers.size.ceil_div(crews.size), 1))
   parallel.each_index(receivers.size.ceil_div(receivers_each), k => {
+    invariant every n, receiver in receivers {
+      receiver.position() == (@heard + Int(n < k * receivers_each)) * block_samples
+    }
+
     crews[k].receive(edit receivers.chunk_up_to(k, receivers_each), waves, blocks, first)
   })
 
@@ -159,6 +170,8 @@ pub spec fn Listener.latest(self, antenna: Int) -> [u64] {
 }
 
 fn Crew.emit(edit self, edit waves: [Normals], edit blocks: [Block]) {
+  claim every i, wave in waves { wave.position == (old waves)[i].position + block_samples }
+
   for i, edit wave in waves {
     wave.read(block_samples + kernel_size, block_samples, edit @scratch.value)
     blocks[i].analyze(@scratch.numbers[..block_samples + kernel_size])
@@ -173,7 +186,15 @@ fn Crew.receive(
   blocks: [Block],
   first: Size,
 ) {
+  claim every i, receiver in receivers {
+    receiver.position() == (old receivers)[i].position() + block_samples
+  }
+
   for i in 0..receivers.size {
+    invariant every n, receiver in receivers {
+      receiver.position() == (old receivers)[n].position() + if n < i { block_samples } else { 0 }
+    }
+
     if i % 2 == 0 {
       partner = min(i + 1, receivers.size - 1)
       convolution.mix(blocks, receivers[i].responses, receivers[partner].responses, edit @mixes)
@@ -185,6 +206,9 @@ fn Crew.receive(
     receiver.keep_signs(@mixes[i % 2], @scratch.numbers[..block_samples], waves, first)
   }
 }
+
+// How far it has got, in the time of the sources' waves.
+spec fn Receiver.position(self) -> Int { @hiss.position + @lead }
 
 simd fn Receiver.keep_signs(edit self, signal: Block, hiss: [F32], waves: [Normals], first: Size) {
   require hiss.size == block_samples
