@@ -46,3 +46,29 @@ test "every sample of a mix is the sum of its filtered waves" {
     expect positions.sorted() == List.filled_by(block_samples / 16, i => 16 * i)
   }
 }
+
+// An antenna's partner, its place in the pair and its working memory depend on the number of
+// threads.
+test "a mix is the same beside any other, whatever its block held before" {
+  var rng = random.new(1), blocks = List.filled(3, Block.new()), mixes = [Block.new(); 2]
+  for edit block in blocks {
+    var wave = List<F32>()
+    for _ in 0..block_samples + kernel_size { wave.push(F32(rng.normal())) }
+    block.analyze(wave)
+  }
+
+  var kernels = List<Kernel>()
+  for _ in 0..6 { kernels.push(any_kernel(edit rng)) }
+  own = Responses.new(kernels[..3], edit mixes[0])
+  other = Responses.new(kernels[3..], edit mixes[0])
+  mix(blocks, own, own, edit mixes)
+  alone = copy mixes[0]
+
+  for edit block in mixes {
+    block.points.fill(Point { re: [F32.nan(); 16], im: [F32.nan(); 16] })
+  }
+
+  place = each(0, 1)
+  if place == 0 { mix(blocks, own, other, edit mixes) } else { mix(blocks, other, own, edit mixes) }
+  expect mixes[place] == alone
+}

@@ -59,3 +59,29 @@ test "a number that begins with a batch's last draw takes the rest from the next
 
   expect spills > 0
 }
+
+// Which streams share a scratch depends on the number of threads.
+test "what a scratch held before makes no difference" (seed: u64, sizes: [ReadSize; 2]) {
+  var stream = Normals.new(random.new(seed)), rng = random.stream(seed, 1)
+  var twin = copy stream
+  for count in sizes {
+    var clean = Scratch.new(), dirty = Scratch.new()
+    dirty.value.scribble(edit rng)
+    stream.read(count, count, edit clean.value)
+    twin.read(count, count, edit dirty.value)
+    expect dirty.numbers[..count] == clean.numbers[..count]
+    expect twin.held == stream.held and twin.spent == stream.spent
+    expect twin.marks.map(mark => (mark.position, mark.rng.stand_in()))
+      == stream.marks.map(mark => (mark.position, mark.rng.stand_in()))
+  }
+}
+
+fn Scratch.scribble(edit self, edit rng: Rng) {
+  var other = Draws.new(random.new(rng.next()))
+  @draw(edit other, runs, 0)
+  @numbers.fill(F32.nan())
+  for edit byte in @doubt_bits { byte = u8.wrap(rng.next()) }
+  for edit doubt in @doubts { doubt = u16.wrap(rng.next()) }
+  for edit verdict in @verdicts { verdict = u16.wrap(rng.next()) }
+  for edit flag in @is_dropped { flag = u8.wrap(rng.next()) }
+}

@@ -145,6 +145,26 @@ test "any array and sky give the plain version's signs" (
   )
 }
 
+type Several = Int where 2 <= it <= 7
+
+// With no tolerance every sign comes from its estimate, so an exact voltage can't hide a
+// difference.
+test "any number of crews hear the same signs" (
+  antennas: Several,
+  count: Few,
+  crews: Several,
+  seed: u64,
+) {
+  (places, sources) = (Telescope.new(antennas).places(1.0), any_sky(count, seed))
+  heard = [1, Int(crews)].map(size => {
+    var listener = Listener.new(places, sources, 1.0, seed, size)
+    for edit receiver in listener.receivers { receiver.tolerance = 0.0 }
+    listener.hear_samples(block_samples).map(stream => stream.words)
+  })
+
+  expect heard[0] == heard[1]
+}
+
 test "sources in opposite corners fit in one kernel, at the array's furthest antennas" {
   places = [-176.9, 176.9].map(x => Vec3 { x, y: x, z: 0.0 })
   sources =
