@@ -43,6 +43,39 @@ test "a source that's half as bright looks half as bright" {
   expect found[0].brightness == 1.0 and found[1].brightness.is_near(0.5, 0.04)
 }
 
+// This has the counts and the telescope, and nothing else of the observation.
+fn map_from_counts(plan: Plan, snapshots: [Snapshot]) -> Image {
+  spectrometer = Spectrometer.new(plan.lags)
+  painter = Painter.new(1, spectrometer.frequencies)
+  var canvas = painter.blank_canvas(), total = painter.blank_total(1e6)
+  for snapshot in snapshots {
+    places = plan.telescope.places(snapshot.hours)
+    painter.paint(edit canvas, 1, snapshot.pairs.size, i => {
+      counted = snapshot.pairs[i]
+      Measurement {
+        baseline: places[counted.pair.second] - places[counted.pair.first],
+        visibilities: spectrometer.visibilities(counted.counts),
+      }
+    })
+  }
+
+  total.add(canvas)
+  var image = painter.image(total)
+  image.normalize()
+  image
+}
+
+test "the map can be made again from the counts, without knowing what was planted" {
+  plan = Plan { ..small_plan(1.0, 9, antennas: 4), snapshots: 3 }
+  sources = [source_at(5.0, 9.0, 1.0), source_at(-20.0, 3.0, 0.5)]
+  var snapshots = List<Snapshot>()
+  observed = observe(plan, sources, 1, 1, snapshot => snapshots.push(snapshot))
+  expected = map_from_counts(plan, snapshots)
+  for image in [observed, map_of(plan, sources)] {
+    for i, pixel in image.pixels { expect pixel.is_near(expected.pixels[i], 1e-9) }
+  }
+}
+
 test "every sample is taken, and every pair is counted at every lag of every snapshot" {
   plan = Plan { ..small_plan(1.0, 3, antennas: 3), samples: 4003, snapshots: 4 }
   var taken = [0; 3], hours = List<F64>()
