@@ -188,9 +188,6 @@ pub fn Correlator.count(edit self) {
   chunk_samples = @chunk_vectors * vector_bits
   while not @is_finished()
       and @windows.all(window => window.has(@position + chunk_samples + @ahead)) {
-    invariant @streams() == (old self).streams() and @comparisons() == (old self).comparisons()
-    invariant chunk_samples == @chunk_vectors * vector_bits
-
     @count_next_chunk()
   }
 }
@@ -251,7 +248,6 @@ pub fn Correlator.finish(take self) -> List<Tally> {
   spec asked = @asked
   var tallies = List<Tally>()
   for first, row in take @rows {
-    invariant every tally in tallies { tally.is_right_for(streams) }
     invariant every wanted: Comparison {
       tallies.map(tally => tally.comparison).count_of(wanted)
         == if wanted.first < first { asked.count_of(wanted) } else { 0 }
@@ -317,7 +313,6 @@ fn count_rows(edit rows: [List<Tally>], windows: [Window], position: Size, vecto
   }
 
   rows.parallel_each((first, edit row) => {
-    invariant every n in first..rows.size { identical(rows[n], (old rows)[n]) }
     invariant every n in 0..first {
       are_alike(rows[n], (old rows)[n]) and are_counted(rows[n], windows, next)
     }

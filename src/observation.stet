@@ -96,7 +96,6 @@ pub fn observe<E>(
   observer = Observer.new(plan, sources, scale)
   var total = observer.blank_total(), seeds = random.new(plan.seed)
   for index in 0..plan.snapshots {
-    invariant Observer.take_snapshot.calls.size == index
     invariant identical(seeds, seeds_after(plan.seed, index))
 
     outcome = observer.take_snapshot(Job { index, seed: seeds.next(), threads }, :everything)
@@ -251,10 +250,6 @@ fn correlate(
           and stream.words == if n < antenna { listener.recorded[n] } else { before[n] }
       }
 
-      invariant every n in 0..heard.size {
-        heard[n] == correlator.streams()[n].words.first_items(kept.ceil_div(word_bits))
-      }
-
       latest = listener.latest_words(antenna)
       correlator.add(antenna, latest)
       words.extend(latest.first_items(kept.ceil_div(word_bits) - words.size))
@@ -266,9 +261,6 @@ fn correlate(
   prove correlator.streams() == streams_of(listener, samples)
   for antenna, words in take heard {
     invariant streams.size == antenna
-    invariant every n, signs in streams {
-      signs.size == kept and signs.words.is_prefix_of(listener.recorded[n])
-    }
 
     streams.push(Signs.new(words, kept))
   }

@@ -137,10 +137,6 @@ pub fn Listener.hear_block(edit self) {
   edit crews = @crews
   waves_each = max(waves.size.ceil_div(crews.size), 1)
   parallel.each_index(waves.size.ceil_div(waves_each), k => {
-    invariant every n, wave in waves {
-      wave.position == (@heard + Int(n < k * waves_each)) * block_samples
-    }
-
     crews[k].emit(edit waves.chunk_up_to(k, waves_each), edit blocks.chunk_up_to(k, waves_each))
   })
 
@@ -191,10 +187,6 @@ fn Crew.receive(
   }
 
   for i in 0..receivers.size {
-    invariant every n, receiver in receivers {
-      receiver.position() == (old receivers)[n].position() + if n < i { block_samples } else { 0 }
-    }
-
     if i % 2 == 0 {
       partner = min(i + 1, receivers.size - 1)
       convolution.mix(blocks, receivers[i].responses, receivers[partner].responses, edit @mixes)

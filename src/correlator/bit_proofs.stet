@@ -31,8 +31,6 @@ proof fn low_bits_are_set(n: Int) {
 proof fn row_has_low_bits(table: [Vector; vector_bits + 1], n: Int) {
   require 0 <= n <= vector_bits, is_low_bits_table(table)
   claim has_low_bits(table[n], n)
-
-  unfold has_low_bits(table[n], n)
 }
 
 // Adding two bits to a column's parity gives a new parity, and at most one carry.
@@ -44,15 +42,7 @@ proof fn low_bits_carry(before: u64, between: u64, after: u64, bits: Int) {
       + count_ones(between ^ after, bits)
     == count_ones(after, bits) + 2 * count_ones((before & ~between) | (between & ~after), bits)
 
-  if bits > 0 {
-    low_bits_carry(before, between, after, bits - 1)
-    i = bits - 1
-    prove Int((before >> i) & 1)
-        + Int(((before ^ between) >> i) & 1)
-        + Int(((between ^ after) >> i) & 1)
-      == Int((after >> i) & 1)
-        + 2 * Int((((before & ~between) | (between & ~after)) >> i) & 1) by bits
-  }
+  if bits > 0 { low_bits_carry(before, between, after, bits - 1) }
 }
 
 // A word, a byte or a list of bytes *spells* a stream if its bits are the samples from `from` on.
@@ -70,45 +60,12 @@ spec fn bytes_spell(bytes: [u8], stream: Stream, from: Int) -> Bool {
   every n in 0..bytes.size { byte_spells(bytes[n], stream, from + 8 * n) }
 }
 
-proof fn word_has_byte(word: u64, stream: Stream, from: Int, n: Int) {
-  require word_spells(word, stream, from), 0 <= n < 8
-  claim byte_spells(byte_of(word, n), stream, from + 8 * n)
-
-  unfold word_spells(word, stream, from)
-  unfold byte_spells(byte_of(word, n), stream, from + 8 * n)
-  prove every i in 0..8 { has_bit(byte_of(word, n), i) == has_bit(word, 8 * n + i) } by bits
-}
-
-proof fn straddle_spells(low: u64, high: u64, shift: Shift, stream: Stream, from: Int) {
-  require word_spells(low, stream, from), word_spells(high, stream, from + word_bits)
-  claim word_spells(straddle(low, high, shift), stream, from + shift)
-
-  unfold word_spells(low, stream, from)
-  unfold word_spells(high, stream, from + word_bits)
-  unfold word_spells(straddle(low, high, shift), stream, from + shift)
-}
-
 spec fn word_or_zero(words: [u64], at: Int) -> u64 {
   if 0 <= at < words.size { words[at] } else { 0 }
 }
 
 spec fn shifted(words: [u64], at: Int, shift: Shift) -> u64 {
   straddle(word_or_zero(words, at), word_or_zero(words, at + 1), shift)
-}
-
-proof fn kept_word_spells(window: Window, at: Int) {
-  require at >= 0 or window.first_word == 0
-  claim word_spells(
-    word_or_zero(window.words, at),
-    window.stream(),
-    word_bits * (window.first_word + at),
-  )
-
-  unfold word_spells(
-    word_or_zero(window.words, at),
-    window.stream(),
-    word_bits * (window.first_word + at),
-  )
 }
 
 proof fn shifted_bytes_spell(window: Window, first: Int, shift: Shift, bytes: [u8]) {
@@ -119,15 +76,6 @@ proof fn shifted_bytes_spell(window: Window, first: Int, shift: Shift, bytes: [u
 
   spec from = word_bits * (window.first_word + first) + shift
   claim bytes_spell(bytes, window.stream(), from)
-
-  prove every n in 0..bytes.size { byte_spells(bytes[n], window.stream(), from + 8 * n) } by {
-    at = first + n / 8
-    (low, high) = (word_or_zero(window.words, at), word_or_zero(window.words, at + 1))
-    kept_word_spells(window, at)
-    kept_word_spells(window, at + 1)
-    straddle_spells(low, high, shift, window.stream(), word_bits * (window.first_word + at))
-    word_has_byte(straddle(low, high, shift), window.stream(), from + word_bits * (n / 8), n % 8)
-  }
 }
 
 spec fn vector_spells(vector: Vector, stream: Stream, from: Int) -> Bool {
@@ -147,19 +95,5 @@ proof fn loaded_word_spells(bytes: [u8], stream: Stream, from: Int, at: Int) {
   require bytes_spell(bytes, stream, from), 0 <= at <= bytes.size - 8
   claim word_spells(bytes.load_le64(at), stream, from + 8 * at)
 
-  word = bytes.load_le64(at)
   loaded_word_has_bytes(bytes, at)
-  prove every i in 0..word_bits { has_bit(word, i) == stream.is_negative(from + 8 * at + i) } by {
-    bit_is_in_byte(word, i)
-    prove byte_of(word, i / 8) == bytes[at + i / 8]
-    prove byte_spells(bytes[at + i / 8], stream, from + 8 * (at + i / 8))
-    unfold byte_spells(bytes[at + i / 8], stream, from + 8 * (at + i / 8))
-  }
-
-  unfold word_spells(word, stream, from + 8 * at)
-}
-
-proof fn bit_is_in_byte(word: u64, i: Int) {
-  require 0 <= i < word_bits
-  claim has_bit(word, i) == has_bit(byte_of(word, i / 8), i % 8) by bits
 }

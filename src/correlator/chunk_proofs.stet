@@ -52,9 +52,6 @@ spec fn Pairing.disagreed_among(self, from: Int, to: Int) -> Int {
 
 proof fn one_more_sample(pairing: Pairing, i: Int) {
   claim pairing.disagreed_among(i, i + 1) == Int(pairing.disagrees(i))
-
-  unfold pairing.disagreed_before(i + 1)
-  unfold pairing.disagreed_before(i)
 }
 
 // A word that marks the samples that disagree has as many ones as there are of those.
@@ -67,7 +64,6 @@ proof fn marks_count(pairing: Pairing, from: Int, marks: u64, bits: Int) {
   if bits > 0 {
     marks_count(pairing, from, marks, bits - 1)
     one_more_sample(pairing, from + bits - 1)
-    prove has_bit(marks, bits - 1) == pairing.disagrees(from + bits - 1)
   }
 }
 
@@ -76,12 +72,6 @@ proof fn masked_word_counts(pairing: Pairing, from: Int, own: u64, other: u64, m
   require word_spells(other, pairing.second, from + pairing.lag)
   require every i in 0..word_bits { has_bit(mask, i) == pairing.has_partner(from + i) }
   claim ((own ^ other) & mask).count_ones() == pairing.disagreed_among(from, from + word_bits)
-
-  unfold word_spells(own, pairing.first, from)
-  unfold word_spells(other, pairing.second, from + pairing.lag)
-  prove every i in 0..word_bits {
-    has_bit((own ^ other) & mask, i) == (has_bit(mask, i) and has_bit(own, i) != has_bit(other, i))
-  } by bits
 
   marks_count(pairing, from, (own ^ other) & mask, word_bits)
 }

@@ -65,9 +65,7 @@ inline fn Window.copy_delayed(
     invariant copies_spell(delayed[..v], @stream(), position)
 
     (low, high) = (vector_at(bytes, 64 * v), vector_at(bytes, 64 * v + 8))
-    spec earlier = delayed[..v]
     for d in 0..lags_at_once {
-      invariant delayed[..v] == earlier
       invariant every e in 0..d {
         vector_spells(delayed[v][e], @stream(), position + vector_bits * v - e)
       }
@@ -78,13 +76,6 @@ inline fn Window.copy_delayed(
       } by {
         loaded_word_spells(bytes, @stream(), from, 64 * v + 8 * k)
         loaded_word_spells(bytes, @stream(), from, 64 * v + 8 * k + 8)
-        straddle_spells(
-          low[k],
-          high[k],
-          lags_at_once - 1 - d,
-          @stream(),
-          from + vector_bits * v + word_bits * k,
-        )
       }
     }
   }
@@ -110,7 +101,6 @@ inline fn Tally.add_chunk(
   for group in 0..@disagreed.size / lags_at_once {
     spec copied_lag = lags.first + (group - group % groups_per_copy) * lags_at_once
 
-    invariant @is_like(old self)
     invariant every k in 0..@disagreed.size {
       @is_counted_at(k, windows, if k < group * lags_at_once { next } else { position })
     }
@@ -230,6 +220,7 @@ inline fn count_whole(delayed: [[Vector; lags_at_once]], second: [u8]) -> [Vecto
 
   var odd = [[u64(0); vector_words]; lags_at_once], twos = [[u64(0); vector_words]; lags_at_once]
   for half in 0..delayed.size / 2 {
+    // Each word's carries and parities add up to all of its disagreements so far.
     invariant every d in 0..lags_at_once {
       every k in 0..vector_words {
         2 * twos[d][k] + odd[d][k].count_ones() == unlike_bits(delayed, second, d, k, 2 * half)
@@ -308,7 +299,6 @@ inline fn word_sums(totals: [Vector; lags_at_once]) -> [u32; lags_at_once] {
     pair_sums(pair_sums(totals[0], totals[1]), pair_sums(totals[2], totals[3])),
     pair_sums(pair_sums(totals[4], totals[5]), pair_sums(totals[6], totals[7])),
   )
-  prove every d in 0..lags_at_once { sums[d] == word_sum(totals[d]) } by { cases d }
   var counted = [u32(0); lags_at_once]
   for d in 0..lags_at_once { counted[d] = u32.wrap(sums[d]) }
   counted

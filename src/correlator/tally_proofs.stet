@@ -55,19 +55,13 @@ proof fn nothing_past_the_end(pairing: Pairing, end: Int) {
   decreases end - pairing.first.size
   claim pairing.disagreed_before(end) == pairing.disagreed_before(pairing.first.size)
 
-  if end > pairing.first.size {
-    nothing_past_the_end(pairing, end - 1)
-    one_more_sample(pairing, end - 1)
-  }
+  if end > pairing.first.size { nothing_past_the_end(pairing, end - 1) }
 }
 
 proof fn stays_counted(tally: Tally, windows: [Window], position: Int, later: Int) {
   require tally.is_counted(windows, position)
   require windows[tally.comparison.first].size + lags_at_once - 1 <= position <= later
-  claim every k in 0..tally.disagreed.size { tally.is_counted_at(k, windows, later) } by {
-    nothing_past_the_end(tally.pairing(windows, k), chunk_start(position, k))
-    nothing_past_the_end(tally.pairing(windows, k), chunk_start(later, k))
-  }
+  claim every k in 0..tally.disagreed.size { tally.is_counted_at(k, windows, later) }
 }
 
 // Whether a tally belongs in this row, and its lags are within reach.
@@ -93,18 +87,10 @@ proof fn zeros_are_counted(row: [Tally], windows: [Window]) {
 proof fn same_samples_same_count(before: Pairing, after: Pairing, end: Int) {
   require every i in 0..end { before.disagrees(i) == after.disagrees(i) }
   claim before.disagreed_before(end) == after.disagreed_before(end)
-
-  unfold before.disagreed_before(end)
-  unfold after.disagreed_before(end)
 }
 
 spec fn Window.grows_into(self, later: Window) -> Bool {
   @size == later.size and @arrived.is_prefix_of(later.arrived)
-}
-
-proof fn arrived_sample_stays(window: Window, later: Window, i: Int) {
-  require window.grows_into(later), window.has_arrived(i + 1), i < window.size
-  claim window.stream().is_negative(i) == later.stream().is_negative(i)
 }
 
 // The samples that have been counted had all arrived, so later words can't change them.
@@ -124,17 +110,8 @@ proof fn new_words_change_nothing(
 
   require every tally in row { tally.fits(first, windows, behind, ahead) }
   claim every tally in row { tally.is_counted(later, position) } by {
-    second = tally.comparison.second
     prove every k in 0..tally.disagreed.size { tally.is_counted_at(k, later, position) } by {
       (before, after) = (tally.pairing(windows, k), tally.pairing(later, k))
-      prove every i in 0..chunk_start(position, k) {
-        before.disagrees(i) == after.disagrees(i)
-      } by {
-        if before.has_partner(i) {
-          arrived_sample_stays(windows[first], later[first], i)
-          arrived_sample_stays(windows[second], later[second], i + before.lag)
-        }
-      }
 
       same_samples_same_count(before, after, chunk_start(position, k))
     }

@@ -84,9 +84,5 @@ inline fn fill_words(edit bytes: [u8], word: fn(Int) -> u64) {
   proved require bytes.size % 8 == 0
   claim every n in 0..bytes.size { bytes[n] == byte_of(word(n / 8), n % 8) }
 
-  for i in 0..bytes.size / 8 {
-    invariant every n in 0..8 * i { bytes[n] == byte_of(word(n / 8), n % 8) }
-
-    bytes.store_le64(8 * i, word(i))
-  }
+  for i in 0..bytes.size / 8 { bytes.store_le64(8 * i, word(i)) }
 }

@@ -68,5 +68,4 @@ pub proof fn jobs_take_every_sample(plan: Plan, agenda: Agenda) {
   claim agenda.jobs.sum(job => share(plan.samples, plan.snapshots, job.index)) == plan.samples
 
   shares_add_up(plan.samples, plan.snapshots)
-  prove agenda.jobs.map(job => Int(job.index)) == range_list(0, plan.snapshots)
 }

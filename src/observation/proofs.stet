@@ -16,12 +16,6 @@ proof fn same_comparisons_same_pairs(tallies: [Tally], comparisons: [Comparison]
 
   counted = tallies.map(tally => tally.comparison)
   permutation_map(counted, comparisons, each => pair_of(each))
-  prove counted.map(each => pair_of(each)) == tallies.map(tally => pair_of(tally.comparison))
-  permutation_distinct(
-    comparisons.map(each => pair_of(each)),
-    counted.map(each => pair_of(each)),
-    pair => pair,
-  )
 }
 
 spec fn are_right(tallies: [Tally], streams: [Signs]) -> Bool {
