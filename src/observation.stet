@@ -134,7 +134,7 @@ fn Observer.new(plan: Plan, sources: [Source], scale: PixelsPerArcminute) -> Obs
 }
 
 fn Observer.take_snapshot(self, job: Job, detail: Detail) -> Outcome {
-  claim result.snapshot.index == job.index
+  claim result.snapshot.index == job.index and result.samples == @plan.samples_in(job.index)
   claim every counted in result.snapshot.pairs { counted.counts.size == @plan.lags }
   claim if detail is :everything {
     result.snapshot.is_right()

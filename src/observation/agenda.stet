@@ -65,7 +65,7 @@ fn Agenda.finish(edit self, take outcome: Outcome) {
 // Once there's no next job, those that were handed out have every sample that was asked for.
 pub proof fn jobs_take_every_sample(plan: Plan, agenda: Agenda) {
   require agenda.jobs.size == plan.snapshots
-  claim agenda.jobs.sum(job => share(plan.samples, plan.snapshots, job.index)) == plan.samples
+  claim agenda.jobs.sum(job => plan.samples_in(job.index)) == plan.samples
 
   shares_add_up(plan.samples, plan.snapshots)
 }
