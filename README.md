@@ -36,7 +36,7 @@ In the picture, north is up, east is to the left, and a ring marks each planted 
 | Array | telescope.stet | Antennas on a spiral up to 300 m across, at 50° north, follow a field at declination 65° for 12 hours. They take 500 million samples a second, of the band from 1300 to 1550 MHz. |
 | Signals | sky.stet, receivers.stet | Each source is Gaussian noise, which reaches each antenna with its own delay and phase. Each receiver adds noise of its own. |
 | Signs | signs.stet | Only the sign of each voltage is kept, 64 to a word. |
-| Counts | correlator.stet | XOR and population count give each pair's disagreements at each lag. Signs are counted as they arrive, a chunk at a time. |
+| Counts | correlator.stet, correlator/ | XOR and population count give each pair's disagreements at each lag. Signs are counted as they arrive, a chunk at a time. |
 | Spectra | spectrum.stet | If d of n signs disagree, the voltages' correlation is sin(π/2 × (1 − 2d/n)). A Fourier transform turns lags into frequencies. |
 | Map | painting.stet, imaging.stet | Each pair paints stripes on the sky, which add up only where there's a source. This step is never told what was planted. Sidelobes aren't cleaned away. |
 
@@ -66,21 +66,36 @@ they take 3 and 6 times as long.
 
 ## What's proved, and what's tested
 
-Proved, for every call that returns:
-- Joining two words at any shift gives the right 64 bits. Choosing the words and the shift is only
-  tested.
-- The range of samples that's worked out for a lag has exactly those that have a partner.
-- The part of a chunk that's picked to be counted with no mask has only samples that have a partner.
-  Counting it, masking the rest, and putting each sample in exactly one chunk are only tested.
-- The list of pairs has every two antennas exactly once.
-- The snapshots' shares add up to the number of samples that was asked for.
+The proofs cover every call that returns. That a run ends, and doesn't panic, is only tested.
+
+Proved:
+- **Every count is the one that comparing samples singly would give,** for streams of any length, at
+  any lag, with chunks of any size, and in whatever pieces the words arrive. That covers the number
+  compared and the number that disagreed. `Count.is_right` in correlator.stet says what it means.
+  - At every lag, each sample falls in exactly one chunk.
+  - No sample is counted before it has arrived, or forgotten while a chunk still needs it.
+  - A snapshot's counts are for the signs that its antennas heard, and with `--data` they're right
+    for the signs that are saved with them. Writing the files, and passing the counts on to the map
+    and the report, are only tested.
+- **Every two antennas are counted exactly once** in each snapshot, at as many consecutive lags as
+  were asked for. Where those lags are centered is only tested.
+- **The same signs give the same counts on any number of threads.** A snapshot's seed doesn't depend
+  on the threads, and they move each source and receiver on exactly once for each block. That the
+  signs themselves come out the same is only tested.
+- **Each snapshot is handed out exactly once,** it listens for its whole share of the samples, and the
+  shares add up to the number that was asked for. Without `--data`, the library's
+  `parallel.work_through` runs the snapshots, and no proof says that it finishes each one. So every
+  such run checks that the finished snapshots' samples add up.
+
+`stet prove` lists one assumption, which is that the reads in `Window.copy_to` that a claim repeats
+don't panic. The function makes the same reads itself.
 
 Only tested:
-- **Counts.** The loop that counts, and the adding up of chunks, are compared with a plain version
-  that takes samples singly, at generated lengths, lags and chunk sizes. test/recount.py also
-  recounts the built program's own signs.
-- **Threads.** test/threads.sh checks that the signs, counts, report and picture are the same, byte
-  for byte, with a limit of 1, 2, 3 or 64 threads.
+- **Counts, in the built program.** The proofs are about the source. test/recount.py recounts the
+  program's own signs, which checks the real vector instructions.
+- **Threads.** What a thread's working memory held before, and which antennas share it, make no
+  difference to the signs. Snapshots can finish in any order. test/threads.sh checks that the signs,
+  counts, report and picture are the same, byte for byte, with a limit of 1, 2, 3 or 64 threads.
 - **Signs** are compared with a plain version that works out every voltage. How near zero an estimate
   can be trusted is a matter of statistics, and not a strict bound: the margin is over 30 standard
   deviations of its rounding error.
@@ -88,8 +103,9 @@ Only tested:
   observations byte for byte, and slow/answers.sh checks the two above. The map's pixels are
   rounded differently, far below what the report or the picture shows.
 - **Sources** that are bright and well apart appear within the resolution of where they were planted,
-  at about their relative brightness. The map is also compared with a direct Fourier sum and
-  with a plain version, and the signals with theory.
+  at about their relative brightness. test/sources.py checks that of the built program. The map is
+  also compared with a direct Fourier sum and with a plain version, and the signals with theory.
+- **The map** can be made again from the counts and the geometry, without knowing what was planted.
 - Everything else, including the geometry, the text and the PNG file.
 
 Indexes and integer arithmetic that the compiler can't prove safe are checked at run time.
