@@ -9,8 +9,14 @@ fn spot_at(east: F64, north: F64) -> Image {
 }
 
 fn snapshot_of(disagreed: fn(Int) -> Size) -> Snapshot {
-  counts =
-    List.filled_by(20, k => Count { lag: 90 + k, compared: 6000, disagreed: disagreed(90 + k) })
+  snapshot_with(List.filled_by(20, k => Count {
+    lag: 90 + k,
+    compared: 6000,
+    disagreed: disagreed(90 + k),
+  }))
+}
+
+fn snapshot_with(counts: [Count]) -> Snapshot {
   Snapshot {
     index: 0,
     hours: 0.0,
@@ -36,6 +42,13 @@ test "the middle lags are plotted against the strongest" {
 
 test "counts with no correlation at all have no bars" {
   expect not first_counts(snapshot_of(_ => 3000)).contains("#")
+}
+
+test "the counts of a snapshot of 250 million samples don't run together" {
+  counts = List.filled(16, Count { lag: -51, compared: 249_999_949, disagreed: 124_796_735 })
+  plot = first_counts(snapshot_with(counts))
+  expect plot.lines()[4].words().list().first_items(4)
+    == ["-51", "249,999,949", "124,796,735", "0.0026"]
 }
 
 test "a spot is drawn beside its own ticks" {
