@@ -1,3 +1,4 @@
+import random
 import vectors { Vec3 }
 import ./correlator { Count }
 import ./observation { PairCounts }
@@ -49,6 +50,37 @@ test "the counts of a snapshot of 250 million samples don't run together" {
   plot = first_counts(snapshot_with(counts))
   expect plot.lines()[4].words().list().first_items(4)
     == ["-51", "249,999,949", "124,796,735", "0.0026"]
+}
+
+// Returns the word that ends where a heading does.
+fn under(heading: Str, headings: Str, line: Str) -> Text? {
+  end = (try headings.find_bytes(heading)) + heading.size
+  if line.get(end) != ' ' { return none }
+  "{try line[..end].split(' ').last()}"
+}
+
+type Bits = Int where 0 <= it <= 55
+
+test "lags and counts of any size can be read under their headings" (
+  lag_bits: Bits,
+  count_bits: Bits,
+  seed: u64,
+) {
+  var rng = random.new(seed), counts = List<Count>()
+  for k in 0..lags_shown {
+    compared = 1 + rng.below(1 << count_bits)
+    counts.push(Count { lag: k - (1 << lag_bits), compared, disagreed: rng.below(compared + 1) })
+  }
+
+  plot = first_counts(snapshot_with(counts))
+  headings = plot.lines()[3]
+  for k, count in counts {
+    line = plot.lines()[4 + k]
+    expect under("lag", headings, line) == "{count.lag}"
+    expect under("compared", headings, line) == count.compared.with_commas()
+    expect under("disagreed", headings, line) == count.disagreed.with_commas()
+    expect under("correlation", headings, line) == spectrum.correlation(count).to_fixed(4)
+  }
 }
 
 test "a spot is drawn beside its own ticks" {
