@@ -43,21 +43,32 @@ pub fn first_counts(snapshot: Snapshot) -> Text {
     strongest = max(strongest, spectrum.correlation(count).abs())
   }
 
+  lags = aligned("lag", shown.map(count => "{count.lag}"), 7)
+  compared = aligned("compared", shown.map(count => count.compared.with_commas()), 11)
+  disagreed = aligned("disagreed", shown.map(count => count.disagreed.with_commas()), 11)
   var text = """
     Two antennas disagree half of the time, except at lags near a source's delay.
     Here are antennas {counted.pair.first} and {counted.pair.second}, in the first snapshot.
 
-        lag   compared  disagreed  correlation
+    {lags.heading}{compared.heading}{disagreed.heading}  correlation
 
     """
-  for count in shown {
+  for i, count in shown {
     correlation = spectrum.correlation(count)
-    text.add("{count.lag}".pad_start(7))
-    for total in [count.compared, count.disagreed] { text.add(total.with_commas().pad_start(11)) }
+    text.add("{lags.cells[i]}{compared.cells[i]}{disagreed.cells[i]}")
     text.add("{correlation.to_fixed(4).pad_start(13)}  {bar(correlation / strongest)}\n")
   }
 
   text
+}
+
+data Column { heading: Text, cells: List<Text> }
+
+// Pads a column on the left. It's widened if a cell would have no space before it.
+fn aligned(heading: Str, cells: [Text], usual_width: Size) -> Column {
+  var width: Int = usual_width
+  for cell in cells { width = max(width, cell.size + 1) }
+  Column { heading: heading.pad_start(width), cells: cells.map(cell => cell.pad_start(width)) }
 }
 
 // Draws a value from -1 to 1, to the left or the right of an axis.
