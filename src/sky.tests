@@ -24,6 +24,11 @@ test "a sky of any size has all its sources in the field, fading from 1" {
   }
 }
 
+test "a sky of 20,000 sources is invented within a test's time" {
+  set_time_limit(60s)
+  expect invented(20_000, 1).size == 20_000
+}
+
 test "the seed chooses the sky" {
   expect invented(3, 1) == invented(3, 1)
   expect invented(3, 1) != invented(3, 2)
