@@ -1,0 +1,15 @@
+#!/bin/sh
+# Makes one size at a time very large, and leaves the others at their smallest. Each run takes
+# seconds, unless some step's time grows much faster than the observation does.
+set -eu
+
+while read -r options; do
+  timeout 60 "$PROGRAM" $options > report || { echo "exit code $?: $options"; exit 1; }
+  grep -q '^Found ' report
+done <<END
+--sources 15000 --antennas 2 --snapshots 1 --lags 16 --samples 517
+--sources 1 --antennas 150 --snapshots 1 --lags 16 --samples 517
+--sources 1 --antennas 2 --snapshots 3000 --lags 16 --samples 1551000
+--sources 1 --antennas 2 --snapshots 1 --lags 20000 --samples 20501
+--sources 1 --antennas 2 --snapshots 1 --lags 16 --samples 20000000
+END
