@@ -31,9 +31,10 @@ pub Source is FromText {
 
 // Returns sources at random places, the first of brightness 1 and each later one fainter.
 pub fn invent(count: Size, edit rng: random.Rng) -> List<Source> {
-  var sources = List<Source>()
+  var sources = List<Source>(), taken = Places {}
   for i in 0..count {
-    position = clear_place(sources, edit rng)
+    position = clear_place(taken, edit rng)
+    taken.add(position)
     fading = if i == 0 { 0.0 } else { F64(i) / F64(count - 1) }
     sources.push(Source { position, brightness: faintest_invented.pow(fading) })
   }
@@ -42,20 +43,41 @@ pub fn invent(count: Size, edit rng: random.Rng) -> List<Source> {
 }
 
 // Returns a place that's well away from the others. In a crowded sky, it's the best that was tried.
-fn clear_place(others: [Source], edit rng: random.Rng) -> Position {
-  var best = random_place(edit rng)
+fn clear_place(others: Places, edit rng: random.Rng) -> Position {
+  var best = random_place(edit rng), most_room = others.clearance(best)
   for _ in 1..placement_tries {
-    if clearance(best, others) >= wanted_separation { break }
+    if most_room >= wanted_separation { break }
     candidate = random_place(edit rng)
-    if clearance(candidate, others) > clearance(best, others) { best = candidate }
+    room = others.clearance(candidate)
+    if room > most_room { (best, most_room) = (candidate, room) }
   }
 
   best
 }
 
-fn clearance(place: Position, others: [Source]) -> F64 {
+// They're in order, so that a search for the nearest can stop early.
+type Places { west_to_east: List<Position> = [] }
+
+fn Places.add(edit self, place: Position) { @west_to_east.insert(@count_west_of(place), place) }
+
+fn Places.count_west_of(self, place: Position) -> Size {
+  @west_to_east.partition_point(other => other.east < place.east)
+}
+
+// Returns the distance to the nearest.
+fn Places.clearance(self, place: Position) -> F64 {
+  split = @count_west_of(place)
   var least = F64.infinity()
-  for other in others { least = min(least, place.distance_to(other.position)) }
+  for other in @west_to_east[split..] {
+    if other.east - place.east >= least { break }
+    least = min(least, place.distance_to(other))
+  }
+
+  for other in reverse @west_to_east[..split] {
+    if place.east - other.east >= least { break }
+    least = min(least, place.distance_to(other))
+  }
+
   least
 }
 

@@ -3,10 +3,32 @@ fn invented(count: Size, seed: Int) -> List<Source> {
   invent(count, edit rng)
 }
 
+fn plain_clearance(place: Position, others: [Source]) -> F64 {
+  var least = F64.infinity()
+  for other in others { least = min(least, place.distance_to(other.position)) }
+  least
+}
+
+// Whole arcminutes make many places that are equally far east.
+fn rounded_place(edit rng: random.Rng) -> Position {
+  place = random_place(edit rng)
+  Position { ..place, east: place.east.round() }
+}
+
+test "a place's clearance is the plain version's" (count: u8, seed: Int, has_ties: Bool) {
+  var rng = random.new(seed), sources = List<Source>(), taken = Places {}
+  for _ in 0..count {
+    position = if has_ties { rounded_place(edit rng) } else { random_place(edit rng) }
+    expect taken.clearance(position) == plain_clearance(position, sources)
+    taken.add(position)
+    sources.push(Source { position, brightness: 1.0 })
+  }
+}
+
 test "five invented sources are well apart" (seed: Int) {
   sources = invented(5, seed)
   for i, source in sources {
-    expect clearance(source.position, sources[..i]) >= wanted_separation
+    expect plain_clearance(source.position, sources[..i]) >= wanted_separation
   }
 }
 
