@@ -91,6 +91,7 @@ pub fn observe<E>(
     job.index == Observer.take_snapshot.calls.size and job.seed == seed_of(plan.seed, job.index)
   }
 
+  claim before Observer.new(planned, _, _) { identical(planned, plan) }
   claim if succeeds { Observer.take_snapshot.calls.size == plan.snapshots }
 
   observer = Observer.new(plan, sources, scale)
@@ -114,12 +115,23 @@ pub fn survey(
   scale: PixelsPerArcminute,
   threads: ThreadCount,
 ) -> (Image, Snapshot) {
+  claim before Agenda.new(planned, _) { identical(planned, plan) }
+  claim before Observer.new(planned, _, _) { identical(planned, plan) }
+
   observer = Observer.new(plan, sources, scale)
   agenda = parallel.work_through(
     Agenda.new(plan, observer.blank_total()),
     at_once: threads,
-    next: (edit agenda) => agenda.next(threads),
-    run: (take job) => observer.take_snapshot(job, :glimpse),
+    next: (edit agenda) => {
+      claim Agenda.next.calls.size == 1 and Agenda.next returned result
+
+      agenda.next(threads)
+    },
+    run: (take job) => {
+      claim before Observer.take_snapshot(_, taken, _) { taken == job }
+
+      observer.take_snapshot(job, :glimpse)
+    },
     finish: (edit agenda, take outcome) => agenda.finish(outcome),
   )
 
@@ -129,11 +141,16 @@ pub fn survey(
 }
 
 fn Observer.new(plan: Plan, sources: [Source], scale: PixelsPerArcminute) -> Observer {
+  claim identical(result.plan, plan)
+
   spectrometer = Spectrometer.new(plan.lags)
   Observer { plan, sources, painter: Painter.new(scale, spectrometer.frequencies), spectrometer }
 }
 
 fn Observer.take_snapshot(self, job: Job, detail: Detail) -> Outcome {
+  // It listens once, with the job's own seed and share of the samples.
+  claim Observer.listen_and_count.calls.size == 1
+  claim before Observer.listen_and_count(_, heard, _, _) { heard == job }
   claim result.snapshot.index == job.index and result.samples == @plan.samples_in(job.index)
   claim every counted in result.snapshot.pairs { counted.counts.size == @plan.lags }
   claim if detail is :everything {
@@ -179,6 +196,7 @@ fn Observer.listen_and_count(
   claim has_each_pair_once(result.1.map(tally => pair_of(tally.comparison)), places.size)
   claim every tally in result.1 { tally.comparison.lags.size == @plan.lags }
   claim correlate.calls.size == 1
+  claim every correlate returned counted { identical(counted, result) }
   claim before Listener.new(_, _, _, seed, _) { seed == job.seed }
   claim before correlate(_, _, wanted, _, _) { wanted == @plan.samples_in(job.index) }
 
