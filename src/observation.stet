@@ -153,6 +153,10 @@ fn Observer.take_snapshot(self, job: Job, detail: Detail) -> Outcome {
   claim before Observer.listen_and_count(_, heard, _, _) { heard == job }
   claim result.snapshot.index == job.index and result.samples == @plan.samples_in(job.index)
   claim every counted in result.snapshot.pairs { counted.counts.size == @plan.lags }
+  claim every counted in result.snapshot.pairs {
+    every k, count in counted.counts { count.lag == counted.counts[0].lag + k }
+  }
+
   claim if detail is :everything {
     result.snapshot.is_right()
       and result.snapshot.streams.size == @plan.telescope.size()
