@@ -185,9 +185,15 @@ pub fn Correlator.is_finished(self) -> Bool {
 pub fn Correlator.count(edit self) {
   claim @streams() == (old self).streams() and @comparisons() == (old self).comparisons()
 
+  // It can't stall: once every sample has arrived, one call counts them all.
+  claim if every window in @windows { window.has_arrived(window.size) } { @is_finished() }
+
+  spec end = (@streams().map(stream => stream.size).max() else 0) + lags_at_once
   chunk_samples = @chunk_vectors * vector_bits
   while not @is_finished()
       and @windows.all(window => window.has(@position + chunk_samples + @ahead)) {
+    decreases max(end - @position, 0)
+
     @count_next_chunk()
   }
 }
