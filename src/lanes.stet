@@ -3,6 +3,10 @@
 // Swaps the rows and columns of a square. Each pass interleaves the top half's rows with the bottom
 // half's, and four passes make a transposition.
 pub inline fn transposed<T: Plain>(square: [[T; 16]; 16]) -> [[T; 16]; 16] {
+  claim every i in 0..16 {
+    every k in 0..16 { identical(result[i][k], square[k][i]) }
+  }
+
   interleaved(interleaved(interleaved(interleaved(square))))
 }
 

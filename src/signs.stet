@@ -61,4 +61,8 @@ pub inline fn straddle(low: u64, high: u64, shift: Shift) -> u64 {
 }
 
 // Keeps only the sign of each of 16 voltages, which makes a quarter of a word.
-pub inline fn pack(voltages: [F32; 16]) -> u16 { masks.bitmask_x16(k => voltages[k] < 0.0) }
+pub inline fn pack(voltages: [F32; 16]) -> u16 {
+  claim every k in 0..16 { has_bit(result, k) == (voltages[k] < 0.0) }
+
+  masks.bitmask_x16(k => voltages[k] < 0.0)
+}

@@ -56,6 +56,8 @@ simd fn Window.copy_to(self, from: Int, edit bytes: [u8]) {
   proved require bytes.size % 8 == 0
   proved require @remembers(from)
   claim bytes_spell(bytes, @stream(), from)
+  claim never panics
+  claim terminates
 
   simd512.enable()
   (first, shift) = (from.floor_div(word_bits) - @first_word, from.floor_mod(word_bits))
