@@ -5,6 +5,14 @@
   It's taken to be the whole observation, which is split among short snapshots.
 - The spec doesn't define "bright", "well-separated" or "resolution". Resolution is taken to be the
   wavelength at the middle of the band over the longest baseline.
+- Should "found" allow for chance? It only asks for a peak near the source, so a map of pure noise
+  "finds" 47 of 100 sources (`--noise 1e300 --samples 100000 --sources 100`). The report could ask
+  for a peak that stands above the noise, or say how many matches chance would give.
+- Should `--data` clear out an earlier run? It doesn't, so 4 snapshots saved after 64 leave 60 of the
+  old sky's beside them, and a run that's interrupted can leave new signs beside old counts. It could
+  remove the old files first, or refuse a folder that has any.
+- Should a bad `--out` be noticed before observing? It's noticed at the end, and the report is lost
+  too. The command could try the path first, or print the report anyway.
 
 ## Rules that must always hold
 1. Every count is the one I'd get by comparing the samples singly, at any lag and any length, and
@@ -24,6 +32,7 @@
   that many to cross the array. There are at least 16 lags, so that they cover the whole field.
 - Nothing has an upper limit but the machine's time and memory. Each thread works on one snapshot
   at a time, and forgets signs once they're counted. With `--data`, one whole snapshot is in memory.
+  The spectra take time in proportion to the square of the number of lags.
 - A voltage of exactly zero counts as positive.
 - The same options give the same output. The seed is 1 unless it's given.
 - Invented sources fade from 1 to 0.4, and are at least 14 arcminutes apart unless the sky is crowded.
@@ -33,4 +42,5 @@
   the resolution of it, and a peak stands for only one source. Not finding one isn't an error.
 - `--data` writes signs-NNN.txt, with a line of + and - for each antenna, and counts-NNN.csv, for each
   snapshot. It replaces files of those names, and leaves any others from an earlier run.
-- The exit code is 2 for a mistake on the command line, and 1 if output can't be written.
+- The exit code is 2 for a mistake on the command line, and 1 if the report, the picture or the data
+  can't be written. It's 101 if `--help` can't be, and 102 if memory runs out.

@@ -74,6 +74,7 @@ Proved:
   compared and the number that disagreed. `Count.is_right` in correlator.stet says what it means.
   - At every lag, each sample falls in exactly one chunk.
   - No sample is counted before it has arrived, or forgotten while a chunk still needs it.
+  - Once every sample has arrived, none is left uncounted.
   - A snapshot's counts are for the signs that its antennas heard, and with `--data` they're right
     for the signs that are saved with them. Writing the files, and passing the counts on to the map
     and the report, are only tested.
@@ -87,8 +88,11 @@ Proved:
   `parallel.work_through` runs the snapshots, and no proof says that it finishes each one. So every
   such run checks that the finished snapshots' samples add up.
 
+Those proofs begin at the observation's plan. That the plan has the command line's numbers is only
+tested.
+
 `stet prove` lists one assumption, which is that the reads in `Window.copy_to` that a claim repeats
-don't panic. The function makes the same reads itself.
+don't panic. The function makes the same reads itself, and is proved never to panic.
 
 Only tested:
 - **Counts, in the built program.** The proofs are about the source. test/recount.py recounts the
@@ -106,6 +110,8 @@ Only tested:
   at about their relative brightness. test/sources.py checks that of the built program. The map is
   also compared with a direct Fourier sum and with a plain version, and the signals with theory.
 - **The map** can be made again from the counts and the geometry, without knowing what was planted.
+- **Large runs.** test/sizes.sh gives a minute each to very many sources, antennas, snapshots, lags
+  and samples.
 - Everything else, including the geometry, the text and the PNG file.
 
 Indexes and integer arithmetic that the compiler can't prove safe are checked at run time.
