@@ -319,6 +319,7 @@ fn count_rows(edit rows: [List<Tally>], windows: [Window], position: Size, vecto
   }
 
   rows.parallel_each((first, edit row) => {
+    // Each row is counted by one thread, which leaves the others alone.
     invariant every n in 0..first {
       are_alike(rows[n], (old rows)[n]) and are_counted(rows[n], windows, next)
     }

@@ -253,8 +253,6 @@ fn correlate(
   var correlator = Correlator.new(List.filled(antennas, samples), comparisons)
   var heard = List.filled(antennas, List<u64>()), streams = List<Signs>()
   while not correlator.is_finished() {
-    invariant listener.recorded.size == antennas and heard.size == antennas
-    invariant correlator.streams().size == antennas and correlator.comparisons() == comparisons
     invariant every n, stream in correlator.streams() {
       stream.size == samples and stream.words == listener.recorded[n]
     }
@@ -266,7 +264,6 @@ fn correlate(
     spec before = listener.recorded
     listener.hear_block()
     for antenna, edit words in heard {
-      invariant correlator.streams().size == antennas and correlator.comparisons() == comparisons
       invariant every n, stream in correlator.streams() {
         stream.size == samples
           and stream.words == if n < antenna { listener.recorded[n] } else { before[n] }

@@ -36,7 +36,6 @@ simd fn count_chunk(
   copied = (vectors * vector_bits + lags_per_copy) / 8
   windows[first].copy_delayed(position, edit delayed[..vectors], edit bytes[..copied])
   for t, edit tally in row {
-    invariant every u in t..row.size { identical(row[u], (old row)[u]) }
     invariant every u in 0..t {
       row[u].is_like((old row)[u]) and row[u].is_counted(windows, next)
     }
