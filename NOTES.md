@@ -1,10 +1,6 @@
 # Notes
 
 ## Open questions about the spec
-- Is "several million samples each" for the whole observation, or for each position of the Earth?
-  It's taken to be the whole observation, which is split among short snapshots.
-- The spec doesn't define "bright", "well-separated" or "resolution". Resolution is taken to be the
-  wavelength at the middle of the band over the longest baseline.
 - Should "found" allow for chance? It only asks for a peak near the source, so a map of pure noise
   "finds" 47 of 100 sources (`--noise 1e300 --samples 100000 --sources 100`). The report could ask
   for a peak that stands above the noise, or say how many matches chance would give.
@@ -25,6 +21,8 @@
    planted.
 
 ## Other rules that a user would notice
+- An antenna's samples are for the whole observation, and are split among its short snapshots.
+- The resolution is the wavelength at the middle of the band over the longest baseline.
 - At lag L, sample i of the first antenna is compared with sample i + L of the second. Samples with
   no partner in the same snapshot are left out, so the number compared depends on the lag.
 - A pair's lags are centered on the delay of the middle of the field, so they move as the Earth turns.
