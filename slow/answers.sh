@@ -9,11 +9,13 @@ program=$1
 out=$(mktemp -d)
 trap 'rm -rf "$out"' EXIT
 
-while read -r expected options; do
+checksum() { cat "$@" | cksum | cut -d ' ' -f 1; }
+
+while read -r files report options; do
   "$program" $options --out "$out/map.png" > "$out/report"
-  actual=$(cat "$out/map.png" "$out/report" | cksum | cut -d ' ' -f 1)
-  if [ "$actual" != "$expected" ]; then echo "the output changed: $options"; exit 1; fi
+  [ "$(checksum "$out/map.png")" = "$files" ] || { echo "a file changed: $options"; exit 1; }
+  [ "$(checksum "$out/report")" = "$report" ] || { echo "the report changed: $options"; exit 1; }
 done <<END
-1208236279 --antennas 12 --samples 100000000 --snapshots 64 --lags 48 --sources 5 --noise 1000
-2750885551 --antennas 27 --samples 8000000 --snapshots 144 --lags 96 --sources 12 --noise 20
+2593823333 3404421392 --antennas 12 --samples 100000000 --snapshots 64 --lags 48 --sources 5 --noise 1000
+2725547849 4167650434 --antennas 27 --samples 8000000 --snapshots 144 --lags 96 --sources 12 --noise 20
 END
