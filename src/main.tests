@@ -24,6 +24,23 @@ test "an empty sky shows only noise" with scenarios {
   })
 }
 
+// Sixty sources cover so much of the map that some peak is sure to fall on one. The seeds are
+// fixed, since noise does reach five times its level once in a long while.
+test "no source is found when the antennas hear only noise" with scenarios {
+  with_tool(() => {
+    shape = each(
+      small,
+      "--antennas 2 --samples 517 --snapshots 1 --lags 16",
+      "--antennas 9 --samples 1100 --snapshots 2 --lags 37",
+      "--antennas 3 --samples 1501 --snapshots 1 --lags 1000",
+    )
+    output = run_command("{shape} --noise 1e12 --sources 60 --seed {each(1..4)}").stdout
+    expect output.lines().last() == "Found 0 of 60 sources to within the resolution."
+    expect output.count("(too faint to tell from noise)") > 0
+    expect not output.contains("sidelobe")
+  })
+}
+
 test "--data saves every snapshot's signs and counts" with scenarios {
   with_tool(() => {
     expect run_command("{small} --sources 1 --data saved").exit_code == 0
