@@ -1,9 +1,6 @@
 # Notes
 
 ## Open questions about the spec
-- Should "found" allow for chance? It only asks for a peak near the source, so a map of pure noise
-  "finds" 47 of 100 sources (`--noise 1e300 --samples 100000 --sources 100`). The report could ask
-  for a peak that stands above the noise, or say how many matches chance would give.
 - Should `--data` clear out an earlier run? It doesn't, so 4 snapshots saved after 64 leave 60 of the
   old sky's beside them, and a run that's interrupted can leave new signs beside old counts. It could
   remove the old files first, or refuse a folder that has any.
@@ -19,6 +16,7 @@
 5. A source that's half as bright looks about half as bright, although only signs were kept.
 6. The picture is made from the counts and the array's geometry alone, and never from what was
    planted.
+7. A peak under 5 times the noise level never counts as a found source.
 
 ## Other rules that a user would notice
 - An antenna's samples are for the whole observation, and are split among its short snapshots.
@@ -36,8 +34,12 @@
 - Invented sources fade from 1 to 0.4, and are at least 14 arcminutes apart unless the sky is crowded.
 - `--sources` and `--plant` can't be mixed, and a run with no sources and no noise is refused.
 - The map's brightest pixel is 1, even if it's only noise.
+- A map's noise level is the standard deviation that its middle pixel would have if every sign were
+  an independent coin toss, scaled as the map is. It comes from the counts and how they're combined,
+  and never from `--noise` or what was planted. Sidelobes are no part of it.
 - The report lists one more peak than there are sources. A source is found if one of those is within
-  the resolution of it, and a peak stands for only one source. Not finding one isn't an error.
+  the resolution of it, and has a pixel of at least 5 times the noise level. A peak stands for only
+  one source. Not finding one isn't an error.
 - `--data` writes signs-NNN.txt, with a line of + and - for each antenna, and counts-NNN.csv, for each
   snapshot. It replaces files of those names, and leaves any others from an earlier run.
 - The exit code is 2 for a mistake on the command line, and 1 if the report, the picture or the data

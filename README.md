@@ -18,6 +18,11 @@ planted:
 
 In the picture, north is up, east is to the left, and a ring marks each planted source.
 
+A map's *noise level* is the standard deviation that a pixel would have if every sign were a coin
+toss. A peak under 5 times that is listed as `(too faint to tell from noise)`, and stands for no
+source. Sidelobes are no part of the noise level, so **a sidelobe can still fall on a source by
+chance, and count as finding it.** That's likeliest with few antennas or snapshots, or many sources.
+
 ## Things to try
 
     tmp/skymap --antennas 2 --snapshots 1 --sources 1   # one pair sees only stripes
@@ -87,6 +92,8 @@ Proved:
   shares add up to the number that was asked for. Without `--data`, the library's
   `parallel.work_through` runs the snapshots, and no proof says that it finishes each one. So every
   such run checks that the finished snapshots' samples add up.
+- **A peak under 5 times the noise level is never matched with a source.** Working out that level,
+  finding the peaks and counting the matches in the report are only tested.
 
 Those proofs begin at the observation's plan. That the plan has the command line's numbers is only
 tested.
@@ -110,6 +117,8 @@ Only tested:
   at about their relative brightness. test/sources.py checks that of the built program. The map is
   also compared with a direct Fourier sum and with a plain version, and the signals with theory.
 - **The map** can be made again from the counts and the geometry, without knowing what was planted.
+- **The noise level** is within 0.1% of a plain version's for the middle pixel, and within 5% of how
+  widely all the pixels scatter in hundreds of maps of pure noise.
 - **Large runs.** test/sizes.sh gives a minute each to very many sources, antennas, snapshots, lags
   and samples.
 - Everything else, including the geometry, the text and the PNG file.

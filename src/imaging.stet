@@ -7,18 +7,35 @@ pub const half_width = 32
 pub type PixelsPerArcminute = Int where 1 <= it <= 4
 
 // Rows run from north to south, and columns from east to west, as the sky looks from the ground.
-pub type Image { pub readonly scale: PixelsPerArcminute, pub readonly pixels: List<F64> }
+// `noise_level` is the standard deviation that a pixel would have if every sign were a coin toss.
+pub type Image {
+  pub readonly scale: PixelsPerArcminute,
+  pub readonly noise_level: F64,
+  pub readonly pixels: List<F64>,
+}
 
 pub fn Image.new(scale: PixelsPerArcminute) -> Image { Image.drawn_by(scale, _ => 0.0) }
 
-pub fn Image.drawn_by(scale: PixelsPerArcminute, brightness: fn(Position) -> F64) -> Image {
-  grid = Image { scale, pixels: [] }
-  Image.filled_by(scale, (row, column) => brightness(grid.position(F64(row), F64(column))))
+pub fn Image.drawn_by(
+  scale: PixelsPerArcminute,
+  noise_level: F64 = 0.0,
+  brightness: fn(Position) -> F64,
+) -> Image {
+  grid = Image { scale, noise_level, pixels: [] }
+  Image.filled_by(
+    scale,
+    noise_level,
+    (row, column) => brightness(grid.position(F64(row), F64(column))),
+  )
 }
 
 // `brightness` takes a row and a column.
-pub fn Image.filled_by(scale: PixelsPerArcminute, brightness: fn(Size, Size) -> F64) -> Image {
-  var image = Image { scale, pixels: [] }
+pub fn Image.filled_by(
+  scale: PixelsPerArcminute,
+  noise_level: F64,
+  brightness: fn(Size, Size) -> F64,
+) -> Image {
+  var image = Image { scale, noise_level, pixels: [] }
   image.pixels.reserve(image.side() * image.side())
   for row in 0..image.side() {
     for column in 0..image.side() { image.pixels.push(brightness(row, column)) }
@@ -51,4 +68,5 @@ pub fn Image.normalize(edit self) {
   for pixel in @pixels { brightest = max(brightest, pixel) }
   if brightest == 0.0 { return }
   for edit pixel in @pixels { pixel /= brightest }
+  @noise_level /= brightest
 }

@@ -15,3 +15,9 @@ test "a dark map stays dark" {
   image.normalize()
   expect image.pixels.all(pixel => pixel == 0.0)
 }
+
+test "the noise level is scaled as the map is" {
+  var image = Image.drawn_by(1, noise_level: 4.0, position => position.east)
+  image.normalize()
+  expect image.noise_level == 0.125
+}

@@ -19,7 +19,7 @@ test "an empty sky shows only noise" with scenarios {
   with_tool(() => {
     output = run_command("{small} --sources 0").stdout
     expect output.ends_with(
-      "(noise or a sidelobe)\n\nFound 0 of 0 sources to within the resolution.\n"
+      "(too faint to tell from noise)\n\nFound 0 of 0 sources to within the resolution.\n"
     )
   })
 }

@@ -175,6 +175,10 @@ fn Observer.take_snapshot(self, job: Job, detail: Detail) -> Outcome {
     }
   })
 
+  for tally in tallies {
+    canvas.variance += @spectrometer.chance_variance(tally.counts())
+  }
+
   kept = match detail {
     :glimpse => tallies[..1]
     :everything => tallies[..]

@@ -1,3 +1,4 @@
+import math { tau }
 import ./peaks
 import ./telescope { Position }
 
@@ -76,6 +77,67 @@ test "the map can be made again from the counts, without knowing what was plante
   }
 }
 
+// With the shortest snapshots, some lags and pairs compare far fewer samples than others.
+table Shape | antennas: Size | samples: Size | snapshots: Size | lags: Size {
+  usual     | 3              | 6001          | 3               | 24
+  shortest  | 6              | 2068          | 4               | 16
+  odd_lags  | 2              | 538           | 1               | 37
+  many_lags | 2              | 1602          | 2               | 300
+}
+
+fn Shape.plan(self) -> Plan {
+  Plan { ..small_plan(1.0, 1, @antennas), samples: @samples, snapshots: @snapshots, lags: @lags }
+}
+
+test "the noise level is how widely the pixels scatter, over many maps of coin tosses" {
+  set_time_limit(120s)
+  plan = each(Shape.all).plan()
+  var squares = 0.0, pixels = 0
+  for seed in 0..200 {
+    image = map_of(Plan { ..plan, seed: u64(seed) }, [])
+    for pixel in image.pixels { squares += (pixel / image.noise_level).powi(2) }
+    pixels += image.pixels.size
+  }
+
+  expect (squares / F64(pixels)).sqrt().is_near(1.0, 0.05)
+}
+
+// The plain version, which weighs each number of disagreements by its binomial chance.
+fn plain_variance(compared: Size) -> F64 {
+  var sum = 0.0, log_chance = F64(compared) * 0.5.ln()
+  for disagreed in 0..=compared {
+    sum += log_chance.exp() * spectrum.correlation(Count { lag: 0, compared, disagreed }).powi(2)
+    log_chance += (F64(compared - disagreed) / F64(disagreed + 1)).ln()
+  }
+
+  sum
+}
+
+test "the noise level is the middle pixel's standard deviation, worked out count by count" {
+  plan = each(Shape.all).plan()
+  frequencies = Spectrometer.new(plan.lags).frequencies
+  var middle = 0.0, variance = 0.0
+  image = observe(plan, [source_at(0.0, 0.0, 1.0)], 1, 1, snapshot => {
+    for counted in snapshot.pairs {
+      late = delay(counted.baseline, field_center.direction())
+      for count in counted.counts {
+        var weight = 0.0
+        for frequency in frequencies {
+          weight += (
+            tau * ((telescope.oscillator + frequency) * late - frequency * F64(count.lag))
+          ).cos()
+        }
+
+        middle += weight * spectrum.correlation(count)
+        variance += weight * weight * plain_variance(count.compared)
+      }
+    }
+  })
+
+  expected = variance.sqrt() * image.at(32, 32) / middle
+  expect (image.noise_level / expected).is_near(1.0, 0.001)
+}
+
 test "every sample is taken, and every pair is counted at every lag of every snapshot" {
   plan = Plan { ..small_plan(1.0, 3, antennas: 3), samples: 4003, snapshots: 4 }
   var taken = [0; 3], hours = List<F64>()
@@ -132,7 +194,7 @@ test "a survey has an observation's map, and the start of its first snapshot, on
   var snapshots = List<Snapshot>()
   expected = observe(plan, sources, 1, each(1, 3), snapshot => snapshots.push(snapshot))
   (image, first) = survey(plan, sources, 1, each(1, 2, 64))
-  expect image.pixels == expected.pixels
+  expect image.pixels == expected.pixels and image.noise_level == expected.noise_level
   expect first.pairs == snapshots[0].pairs[..1]
   expect first.streams.map(stream => stream.spell(64))
     == snapshots[0].streams.map(stream => stream.spell(64))
@@ -151,7 +213,8 @@ test "snapshots that finish in any order make the same map" (seed: u64) {
   }
 
   expect agenda.started == 10 and agenda.samples_taken == plan.samples and agenda.first?.index == 0
-  expect observer.normalized(agenda.total).pixels == survey(plan, [], 1, 1).0.pixels
+  (image, expected) = (observer.normalized(agenda.total), survey(plan, [], 1, 1).0)
+  expect image.pixels == expected.pixels and image.noise_level == expected.noise_level
 }
 
 type Enough {}

@@ -9,6 +9,7 @@
 // map is painted in tiles of 4 by 4 pixels, whose delays are so close that two vectors hold all the
 // steps that they read. A pixel's delay is a part for its column, a part for its row, and a tiny
 // remainder from the sky's curve, which a tile shares with its three mirror images.
+import math { ExactSum }
 import cpu/simd512
 import ./imaging { Image, PixelsPerArcminute, half_width }
 import ./spectrum { Complex }
@@ -51,12 +52,13 @@ type Vector = [F64; 8]
 type Tile = [Vector; 8]
 
 // A map in the making. Rows, and the tiles in each, run outward from the middle. As separate lists,
-// the rows fit in the memory that listening has just freed.
-pub type Canvas { rows: List<List<Tile>> }
+// the rows fit in the memory that listening has just freed. `variance` is what a pixel's would be
+// if every sign were a coin toss.
+pub type Canvas { rows: List<List<Tile>>, pub variance: F64 = 0.0 }
 
-// A sum of canvases. It's kept in whole numbers, `units` to a brightness of 1, so that the order in
-// which canvases are added can't matter.
-pub type Total { tiles: List<[[Int; 8]; 8]>, units: F64 }
+// A sum of canvases. It's exact, so that the order in which canvases are added can't matter. Pixels
+// are whole numbers, `units` to a brightness of 1.
+pub type Total { tiles: List<[[Int; 8]; 8]>, units: F64, variance: ExactSum = ExactSum.new() }
 
 // What one pair measured in one snapshot, with a visibility for each channel.
 pub data Measurement { baseline: SkyVector, visibilities: List<Complex> }
@@ -128,6 +130,7 @@ pub simd fn Total.add(edit self, canvas: Canvas) {
   require canvas.rows.size * canvas.rows.size == @tiles.size
 
   simd512.enable()
+  @variance.add(canvas.variance)
   units = @units
   for y, row in canvas.rows {
     for x, edit tile in @tiles.chunk(y, row.size) {
@@ -173,7 +176,7 @@ pub fn Painter.paint(
 
 pub fn Painter.image(self, total: Total) -> Image {
   middle = half_width * @scale
-  Image.filled_by(@scale, (row, column) => {
+  Image.filled_by(@scale, total.variance.value().sqrt(), (row, column) => {
     (x, y) = ((column - middle).abs(), (row - middle).abs())
     part = 4 * Int(row > middle) + 2 * Int(column > middle) + y % tile_side / 2
     tile = total.tiles[y / tile_side * @side + x / tile_side]

@@ -3,7 +3,15 @@ import ./imaging { Image }
 import ./sky { Source }
 import ./telescope { Position }
 
+// How many times the map's noise level a peak has to reach, to stand for a source.
+const least_signal_to_noise = 5.0
+
+// `brightness` is that of its brightest pixel.
 pub data Peak { position: Position, brightness: F64 }
+
+pub fn Peak.is_too_faint(self, noise_level: F64) -> Bool {
+  @brightness < least_signal_to_noise * noise_level
+}
 
 // Returns up to `count` local maximums that are above zero, brightest first.
 pub fn find(image: Image, count: Size) -> List<Peak> {
@@ -21,9 +29,20 @@ pub fn find(image: Image, count: Size) -> List<Peak> {
 
 // Returns, for each peak, the index of the nearest source within `resolution` that no earlier peak
 // has taken. So two sources that blur into one peak don't both count as found.
-pub fn identify(found: [Peak], sources: [Source], resolution: F64) -> List<Int?> {
+pub fn identify(found: [Peak], sources: [Source], resolution: F64, noise_level: F64) -> List<Int?> {
+  // A peak under 5 times the noise level stands for no source.
+  claim result.size == found.size
+  claim every i, peak in found {
+    if peak.brightness < 5.0 * noise_level { result[i] is none }
+  }
+
   var matches = List<Int?>(), is_taken = List.filled(sources.size, false)
   for peak in found {
+    if peak.is_too_faint(noise_level) {
+      matches.push(none)
+      continue
+    }
+
     distances = sources.map(source => peak.position.distance_to(source.position))
     nearest = List
       .filled_by(sources.size, i => i)

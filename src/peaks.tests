@@ -2,8 +2,8 @@ fn source_at(east: F64, north: F64, brightness: F64 = 1.0) -> Source {
   Source { position: Position { east, north }, brightness }
 }
 
-fn peak_at(east: F64) -> Peak {
-  Peak { position: Position { east, north: 0.0 }, brightness: 1.0 }
+fn peak_at(east: F64, brightness: F64 = 1.0) -> Peak {
+  Peak { position: Position { east, north: 0.0 }, brightness }
 }
 
 fn blurred(sources: [Source]) -> Image {
@@ -34,9 +34,14 @@ test "a dark map has no peaks" { expect find(Image.new(1), 9).is_empty() }
 
 test "a peak is matched with the nearest source within the resolution" {
   sources = [source_at(0.0, 0.0), source_at(1.0, 0.0), source_at(20.0, 0.0)]
-  expect identify([peak_at(0.8), peak_at(22.1), peak_at(18.0)], sources, 2.0) == [1, none, 2]
+  expect identify([peak_at(0.8), peak_at(22.1), peak_at(18.0)], sources, 2.0, 0.1) == [1, none, 2]
 }
 
 test "a source is matched only once" {
-  expect identify([peak_at(1.0), peak_at(0.0)], [source_at(0.0, 0.0)], 2.0) == [0, none]
+  expect identify([peak_at(1.0), peak_at(0.0)], [source_at(0.0, 0.0)], 2.0, 0.1) == [0, none]
+}
+
+test "a peak stands for a source from exactly five times the noise level" {
+  sources = [source_at(0.0, 0.0), source_at(20.0, 0.0)]
+  expect identify([peak_at(0.0, 0.625), peak_at(20.0, 0.624999)], sources, 2.0, 0.125) == [0, none]
 }

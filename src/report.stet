@@ -120,7 +120,7 @@ fn brightest_in_cell(image: Image, down: Int, across: Int) -> F64 {
 // Lists one more peak than there are sources, to show how high the noise and sidelobes reach.
 pub fn findings(image: Image, sources: [Source], resolution: F64) -> Text {
   found = peaks.find(image, sources.size + 1)
-  matches = peaks.identify(found, sources, resolution)
+  matches = peaks.identify(found, sources, resolution, image.noise_level)
   strongest = sources.map(source => source.brightness).max() else 1.0
   var text = """
     The brightest peaks        What was planted
@@ -132,6 +132,8 @@ pub fn findings(image: Image, sources: [Source], resolution: F64) -> Text {
     if matches[i] is some(index) {
       off_by = peak.position.distance_to(sources[index].position)
       text.add("{columns(as_peak(sources[index], strongest))}{number(off_by)}'\n")
+    } else if peak.is_too_faint(image.noise_level) {
+      text.add("  (too faint to tell from noise)\n")
     } else {
       text.add("  (noise or a sidelobe)\n")
     }

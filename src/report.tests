@@ -110,3 +110,27 @@ test "the findings own up to a source that wasn't found" {
 
     """
 }
+
+test "a faint peak is listed as such, even where a source was planted" {
+  image = Image.drawn_by(1, noise_level: 0.125, position => {
+    if position.north == 0.0 and [4.0, 6.0, 8.0].has(position.east) {
+      position.east / 8.0
+    } else {
+      0.0
+    }
+  })
+
+  sources =
+    [8.0, 4.0].map(east => Source { position: Position { east, north: 0.0 }, brightness: east })
+  expect findings(image, sources, 1.0) == """
+    The brightest peaks        What was planted
+       east   north  bright       east   north  bright   off by
+       8.00    0.00    1.00       8.00    0.00    1.00    0.00'
+       6.00    0.00    0.75      (noise or a sidelobe)
+       4.00    0.00    0.50      (too faint to tell from noise)
+      (not found)                 4.00    0.00    0.50
+
+    Found 1 of 2 sources to within the resolution.
+
+    """
+}

@@ -13,7 +13,12 @@ pub data Complex { re: F64, im: F64 }
 
 // The channels of a number of lags. N lags make channels that are 1/N cycles per sample apart.
 // `steps` has how far each channel turns in one lag.
-pub type Spectrometer { lags: Size, pub readonly frequencies: List<F64>, steps: List<Complex> }
+pub type Spectrometer {
+  lags: Size,
+  pub readonly frequencies: List<F64>,
+  steps: List<Complex>,
+  noise_weights: List<F64>,
+}
 
 // Returns the point on the unit circle after this many turns.
 pub inline fn Complex.turned(cycles: F64) -> Complex {
@@ -40,7 +45,35 @@ pub fn Spectrometer.new(lags: Size) -> Spectrometer {
   frequencies = List
     .filled_by(lags, k => F64(k) / F64(lags))
     .filter(frequency => lowest_frequency <= frequency <= highest_frequency)
-  Spectrometer { lags, steps: frequencies.map(frequency => Complex.turned(frequency)), frequencies }
+  Spectrometer {
+    lags,
+    steps: frequencies.map(frequency => Complex.turned(frequency)),
+    noise_weights: List.filled_by(lags, k => noise_weight(k - lags / 2, lags, frequencies.size)),
+    frequencies,
+  }
+}
+
+// How much of a correlation's variance reaches a pixel whose delay is `away` lags from it. The
+// pixel adds a cosine for each channel. Their sum swings as far as the Dirichlet kernel, so its
+// mean square is half of that one's square.
+fn noise_weight(away: Int, lags: Size, channels: Size) -> F64 {
+  angle = pi * F64(away) / F64(lags)
+  swing = if away == 0 { F64(channels) } else { (F64(channels) * angle).sin() / angle.sin() }
+  swing * swing / 2.0
+}
+
+// Returns the variance that a pair would add to a pixel at its middle lag, if every sign were a
+// coin toss. Any two counts would then be independent, so their variances add up.
+pub simd fn Spectrometer.chance_variance(self, counts: [Count]) -> F64 {
+  require counts.size == @lags
+
+  simd512.enable()
+
+  // Over n tosses, the arcsine angle is close to Gaussian, with a variance v of π²/4n. So its sine,
+  // the correlation, has a variance of (1 - exp(-2v)) / 2.
+  var variances = counts.map(count => pi * pi / 4.0 / F64(count.compared))
+  for edit variance in variances { variance = -(-2.0 * variance).expm1() / 2.0 }
+  math.dot(variances, @noise_weights)
 }
 
 // The most that the strengths of a pair's channels can add up to. No correlation is above 1, so by
