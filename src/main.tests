@@ -1,9 +1,11 @@
 // These tests run the real main on a simulated machine.
-import server/scenarios { CommandResult, read_file, run_command, write_file }
+import server/scenarios { CommandResult, main_host, read_file, run_command, write_file }
 
 const small = "--antennas 4 --samples 8000 --snapshots 4 --lags 16"
 
 fn with_tool(scene: fn()) { scenarios.run(main, autostart: false, scene) }
+
+fn all_files() -> Map<Text, List<u8>> { main_host().edit_disk((edit disk) => copy disk.files) }
 
 test "it finds a source that was planted" with scenarios {
   with_tool(() => {
@@ -50,6 +52,20 @@ test "--data saves every snapshot's signs and counts" with scenarios {
     expect counts.starts_with("first,second,lag,compared,disagreed\n0,1,")
     expect counts.lines().size == 1 + 6 * 16
     expect read_file("saved/counts-004.csv") is none
+  })
+}
+
+const occupied = CommandResult {
+  exit_code: 1,
+  stderr: "skymap: \"run\" already holds an observation\n",
+}
+
+test "a second sky isn't saved among the first one's snapshots" with scenarios {
+  with_tool(() => {
+    expect run_command("{small} --data run").exit_code == 0
+    before = all_files()
+    expect run_command("--antennas 4 --samples 8000 --snapshots 2 --seed 2 --data run") == occupied
+    expect all_files() == before
   })
 }
 
