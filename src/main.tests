@@ -1,7 +1,10 @@
 // These tests run the real main on a simulated machine.
-import server/scenarios { CommandResult, main_host, read_file, run_command, write_file }
+import server/scenarios {
+  CommandResult, check_concurrent, main_host, read_file, read_file_bytes, run_command, write_file,
+}
 
 const small = "--antennas 4 --samples 8000 --snapshots 4 --lags 16"
+const tiny = "--antennas 2 --samples 1100 --snapshots 2 --lags 16 --sources 1"
 
 fn with_tool(scene: fn()) { scenarios.run(main, autostart: false, scene) }
 
@@ -67,6 +70,47 @@ test "a second sky isn't saved among the first one's snapshots" with scenarios {
     expect run_command("--antennas 4 --samples 8000 --snapshots 2 --seed 2 --data run") == occupied
     expect all_files() == before
   })
+}
+
+table Leftover | path: Str                           | is_observation: Bool {
+  first_signs  | "signs-000.txt"                     | true
+  first_counts | "counts-000.csv"                    | true
+  later_signs  | "signs-063.txt"                     | true
+  four_digits  | "counts-1000.csv"                   | true
+  many_digits  | "signs-99999999999999999999999.txt" | true
+  folder       | "counts-007.csv/notes.txt"          | true
+  notes        | "notes.txt"                         | false
+  no_digits    | "signs-.txt"                        | false
+  two_digits   | "signs-00.txt"                      | false
+  letters      | "counts-all.csv"                    | false
+  signed       | "counts-+001.csv"                   | false
+  other_ending | "signs-000.csv"                     | false
+  backup       | "signs-000.txt.bak"                 | false
+  renamed      | "old-counts-000.csv"                | false
+  further_down | "old/signs-000.txt"                 | false
+}
+
+test "whatever a folder holds is left alone, and an observation isn't added to" (
+  first: Leftover,
+  second: Leftover,
+) with scenarios {
+  with_tool(() => {
+    for leftover in [first, second] { write_file("run/{leftover.path}", "mine") }
+    write_file("map.png", "an older picture")
+    before = all_files()
+    if first.is_observation or second.is_observation {
+      expect run_command("{tiny} --data run --out map.png") == occupied
+      expect all_files() == before
+    } else {
+      expect run_command("{tiny} --data run").exit_code == 0
+      expect all_files().size == before.size + 4
+      for path, contents in before { expect read_file_bytes(path) == contents }
+    }
+  })
+}
+
+test "of two runs that save in one folder at once, one is refused" with scenarios {
+  with_tool(() => check_concurrent("{tiny} --data run", "{tiny} --seed 2 --data run"))
 }
 
 test "data that can't be saved is reported, and exits with 1" with scenarios {
