@@ -1,9 +1,6 @@
 # Notes
 
 ## Open questions about the spec
-- Should `--data` clear out an earlier run? It doesn't, so 4 snapshots saved after 64 leave 60 of the
-  old sky's beside them, and a run that's interrupted can leave new signs beside old counts. It could
-  remove the old files first, or refuse a folder that has any.
 - Should a bad `--out` be noticed before observing? It's noticed at the end, and the report is lost
   too. The command could try the path first, or print the report anyway.
 
@@ -17,6 +14,8 @@
 6. The picture is made from the counts and the array's geometry alone, and never from what was
    planted.
 7. A peak under 5 times the noise level never counts as a found source.
+8. Saving an observation never changes an earlier one's signs or counts, or adds to them.
+9. A run that's refused leaves my files as they were.
 
 ## Other rules that a user would notice
 - An antenna's samples are for the whole observation, and are split among its short snapshots.
@@ -41,6 +40,9 @@
   the resolution of it, and has a pixel of at least 5 times the noise level. A peak stands for only
   one source. Not finding one isn't an error.
 - `--data` writes signs-NNN.txt, with a line of + and - for each antenna, and counts-NNN.csv, for each
-  snapshot. It replaces files of those names, and leaves any others from an earlier run.
+  snapshot. Before observing, it refuses a folder that directly holds anything with such a name, of
+  three or more digits, even from a run that was interrupted. Other files are left alone.
+- A run waits for any other that's saving in its `--data` folder, and only then looks at the folder.
+  On a disk that has no locks it can't wait, so two runs there mustn't start at once.
 - The exit code is 2 for a mistake on the command line, and 1 if the report, the picture or the data
   can't be written. It's 101 if `--help` can't be, and 102 if memory runs out.

@@ -34,6 +34,8 @@ chance, and count as finding it.** That's likeliest with few antennas or snapsho
 
 `--plant` takes arcminutes east, arcminutes north and a brightness. `--help` lists every option.
 
+`--data` refuses a folder that already holds an observation, so give each run a folder of its own.
+
 ## How it works
 
 | Step | In src/ | What it does |
@@ -119,6 +121,8 @@ Only tested:
 - **The map** can be made again from the counts and the geometry, without knowing what was planted.
 - **The noise level** is within 0.1% of a plain version's for the middle pixel, and within 5% of how
   widely all the pixels scatter in hundreds of maps of pure noise.
+- **Saving.** An earlier observation is never changed or added to, even by runs that start at once,
+  so long as the disk has locks. That's tried on a simulated disk, and by test/saving.sh on a real one.
 - **Large runs.** test/sizes.sh gives a minute each to very many sources, antennas, snapshots, lags
   and samples.
 - Everything else, including the geometry, the text and the PNG file.

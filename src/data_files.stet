@@ -2,16 +2,51 @@
 import io
 import ./observation { Snapshot }
 
-// The files aren't synced, since the same command makes them again.
-pub fn save(folder: Path, snapshot: Snapshot) {
+// A folder that held no observation, and that other runs are kept out of until this is dropped.
+pub type Folder { path: Path, lock: io.Lock? }
+
+pub data Occupied { folder: Text }
+
+pub Occupied is Shown {
+  fn text(self) -> LogLine { "{@folder} already holds an observation" }
+}
+
+// Makes the folder if it's missing. If another run is saving there, this waits for it to end.
+pub fn Folder.reserve(path: Path) -> Folder {
+  claim if succeeds {
+    any io.list_names(listed) returned names {
+      listed == path and every name in names { not is_data_name(name) }
+    }
+  }
+
+  io.make_folders(path)
+
+  // The lock comes first, or two runs could both find the folder empty. Some disks have no locks.
+  lock: io.Lock? = io.lock("{path}/") catch io.Error { reason: :unsupported, .. } { none }
+  if io.list_names(path).any(name => is_data_name(name)) {
+    fail Occupied { folder: path.display() }
+  }
+
+  Folder { path, lock }
+}
+
+// Whether it's signs-N.txt or counts-N.csv, where N is three or more digits.
+fn is_data_name(name: [u8]) -> Bool {
+  number = name.strip_prefix("signs-")?.strip_suffix(".txt")
+    else name.strip_prefix("counts-")?.strip_suffix(".csv")
+  number is some(digits) and digits.size >= 3 and digits.all(digit => digit.is_digit())
+}
+
+// The files aren't synced, since the same options make them again.
+pub fn Folder.save(self, snapshot: Snapshot) {
   proved require snapshot.is_right()
 
   number = snapshot.index.zero_pad(3)
-  io.save_with("{folder}/signs-{number}.txt", durable: false, add => {
+  io.save_with("{@path}/signs-{number}.txt", durable: false, add => {
     for stream in snapshot.streams { add("{stream.spell(stream.size)}\n") }
   })
 
-  io.save("{folder}/counts-{number}.csv", counts_table(snapshot), durable: false)
+  io.save("{@path}/counts-{number}.csv", counts_table(snapshot), durable: false)
 }
 
 fn counts_table(snapshot: Snapshot) -> Text {

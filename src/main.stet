@@ -74,10 +74,10 @@ fn run(options: Options) {
   (plan, sources) = (options.plan(), options.planted())
   if options.threads is some(most) { cores.at_most(most) }
   var sections: List<Text> = [report.summary(plan)]
-  image = if options.data?.path() is some(folder) {
-    io.make_folders(folder)
+  image = if options.data?.path() is some(path) {
+    folder = data_files.Folder.reserve(path)
     observation.observe(plan, sources, pixels_per_arcminute, cores.count(), snapshot => {
-      data_files.save(folder, snapshot)
+      folder.save(snapshot)
       if snapshot.index == 0 { sections.append(glimpse(snapshot)) }
     })
   } else {
@@ -100,6 +100,7 @@ fn main() -> u8 {
   run(cli.read<Options>("skymap")) catch e {
     return match e {
       cli.Error(mistake) => cli.report(mistake)
+      data_files.Occupied(taken) => io.report(1, "skymap: {taken}")
       io.Error(failure) => io.report(1, "skymap: {failure}")
     }
   }

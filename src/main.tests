@@ -90,11 +90,10 @@ table Leftover | path: Str                           | is_observation: Bool {
   further_down | "old/signs-000.txt"                 | false
 }
 
-test "whatever a folder holds is left alone, and an observation isn't added to" (
-  first: Leftover,
-  second: Leftover,
-) with scenarios {
+test "whatever a folder holds is left alone, and an observation isn't added to" (second: Leftover)
+    with scenarios {
   with_tool(() => {
+    first = each(Leftover.all)
     for leftover in [first, second] { write_file("run/{leftover.path}", "mine") }
     write_file("map.png", "an older picture")
     before = all_files()
@@ -111,6 +110,14 @@ test "whatever a folder holds is left alone, and an observation isn't added to" 
 
 test "of two runs that save in one folder at once, one is refused" with scenarios {
   with_tool(() => check_concurrent("{tiny} --data run", "{tiny} --seed 2 --data run"))
+}
+
+test "--data works on a disk that has no locks" with scenarios {
+  with_tool(() => {
+    main_host().edit_disk((edit disk) => { disk.has_flock = false })
+    expect run_command("{tiny} --data run").exit_code == 0
+    expect run_command("{tiny} --data run") == occupied
+  })
 }
 
 test "data that can't be saved is reported, and exits with 1" with scenarios {

@@ -1,0 +1,41 @@
+#!/bin/sh
+# Tries where the built program will and won't save, on a real disk.
+set -eu
+
+reports=$(dirname "$0")/reports
+mkdir work && cd work
+
+files() { find . -type f -exec cksum {} + | sort; }
+
+# Takes some words of the message, and then the options.
+refused() {
+  message=$1 && shift
+  before=$(files) status=0
+  timeout 20 "$PROGRAM" "$@" > ../stdout 2> ../stderr || status=$?
+  if [ $status != 1 ] || [ -s ../stdout ] || ! grep -qF "$message" ../stderr; then
+    echo "exit code $status: $*"; cat ../stdout ../stderr; exit 1
+  fi
+  [ "$(files)" = "$before" ] || { echo "a file changed: $*"; exit 1; }
+}
+
+mkdir -p run/old
+echo 'my notes' > run/notes.txt
+echo mine > run/counts-all.csv
+echo +- > run/old/signs-000.txt
+"$PROGRAM" --samples 100000 --snapshots 8 --data run > report
+diff "$reports/other-files.txt" report
+refused 'already holds an observation' --samples 100000 --snapshots 4 --seed 2 --data run
+
+rm -r run && mkdir run
+echo first,second,lag,compared,disagreed > run/counts-1000.csv
+refused 'already holds an observation' --samples 100000 --snapshots 4 --data run
+
+# Of several runs at once, one saves its whole sky, and the others save nothing.
+small='--antennas 4 --samples 100000 --snapshots 8'
+for seed in 1 2 3 4; do
+  ("$PROGRAM" $small --seed $seed --data shared > /dev/null 2>> losers && echo $seed >> winner) &
+done
+wait
+test "$(grep -c 'already holds an observation' losers)" = 3
+"$PROGRAM" $small --seed "$(cat winner)" --data alone > /dev/null
+diff -r alone shared
