@@ -39,3 +39,11 @@ wait
 test "$(grep -c 'already holds an observation' losers)" = 3
 "$PROGRAM" $small --seed "$(cat winner)" --data alone > /dev/null
 diff -r alone shared
+
+# This many samples would take minutes, so only a refusal before observing comes in time.
+long='--samples 20000000000'
+refused nowhere/map.png $long --out nowhere/map.png
+
+"$PROGRAM" --samples 100000 --snapshots 4 --seed 2 --data new/run --out new/map.png > report
+diff "$reports/new-folder.txt" report
+test -s new/map.png
