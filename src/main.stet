@@ -71,6 +71,10 @@ fn Options.planted(self) -> List<Source> {
 }
 
 fn run(options: Options) {
+  // Once there's a map, no failure gets in the way of printing the report.
+  claim after observation.observe returned _ { io.write_stdout called }
+  claim after observation.survey returned _ { io.write_stdout called }
+
   (plan, sources) = (options.plan(), options.planted())
   if options.threads is some(most) { cores.at_most(most) }
   var sections: List<Text> = [report.summary(plan)]

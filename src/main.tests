@@ -1,4 +1,5 @@
 // These tests run the real main on a simulated machine.
+import file_details
 import server/scenarios {
   CommandResult, check_concurrent, main_host, read_file, read_file_bytes, run_command, write_file,
 }
@@ -134,6 +135,43 @@ test "a picture that can't be saved is reported, and exits with 1" with scenario
       exit_code: 1,
       stderr: "skymap: \"missing/map.png\": no such file or folder\n",
     }
+  })
+}
+
+table BadPicture     | path: Str              | reason: Str {
+  missing_folder     | "nowhere/map.png"      | "no such file or folder"
+  below_a_file       | "mine/map.png/map.png" | "it isn't a folder"
+  read_only_folder   | "locked/new.png"       | "access is denied"
+  cannot_be_replaced | "locked/map.png"       | "access is denied"
+  folder             | "mine"                 | "it's a folder"
+  folder_with_slash  | "mine/"                | "it's a folder"
+  link_to_folder     | "link"                 | "it's a folder"
+  earlier_signs      | "old/signs-000.txt"    | "that name is for an observation's signs or counts"
+  more_counts        | "old/counts-064.csv"   | "that name is for an observation's signs or counts"
+}
+
+// With --data, a run that had begun to observe would have saved a snapshot.
+test "a picture that has no place is refused before observing, and no file changes" with scenarios {
+  with_tool(() => {
+    for path in ["mine/map.png", "locked/map.png", "old/signs-000.txt"] { write_file(path, "mine") }
+    file_details.chmod("locked", 0o555)
+    file_details.make_symlink("mine", "link")
+    (bad, before) = (each(BadPicture.all), all_files())
+    expect run_command("{tiny} --out {bad.path} {each("", "--data run")}")
+      == CommandResult { exit_code: 1, stderr: "skymap: \"{bad.path}\": {bad.reason}\n" }
+    expect all_files() == before
+  })
+}
+
+test "a picture that doesn't fit on the disk costs neither the report nor the older one"
+    with scenarios {
+  with_tool(() => {
+    write_file("map.png", "an older picture")
+    (before, stdout) = (all_files(), run_command(tiny).stdout)
+    main_host().edit_disk((edit disk) => { disk.free_bytes = 100 })
+    expect run_command("{tiny} --out map.png")
+      == CommandResult { exit_code: 1, stdout, stderr: "skymap: \"map.png\": the disk is full\n" }
+    expect all_files() == before
   })
 }
 
