@@ -1,8 +1,8 @@
 # Notes
 
 ## Open questions about the spec
-- Should a bad `--out` be noticed before observing? It's noticed at the end, and the report is lost
-  too. The command could try the path first, or print the report anyway.
+- May a picture be named signs-N.txt or counts-N.csv? It's refused before observing, since it could
+  replace an earlier observation's file or add to them, against rule 8.
 
 ## Rules that must always hold
 1. Every count is the one I'd get by comparing the samples singly, at any lag and any length, and
@@ -44,5 +44,10 @@
   three or more digits, even from a run that was interrupted. Other files are left alone.
 - A run waits for any other that's saving in its `--data` folder, and only then looks at the folder.
   On a disk that has no locks it can't wait, so two runs there mustn't start at once.
-- The exit code is 2 for a mistake on the command line, and 1 if the report, the picture or the data
-  can't be written. It's 101 if `--help` can't be, and 102 if memory runs out.
+- Before observing, `--out` is refused if its folder is missing or can't be written to, or if it's a
+  folder or a file that can't be replaced. It may be in a folder that `--data` makes, and it replaces
+  an older picture. If saving fails at the end anyway, the whole report is printed, and then the error.
+- A run that's refused prints nothing on standard output. It may leave empty `--data` folders.
+- The exit code is 2 for a mistake on the command line, which comes first. It's 1 if `--data` or
+  `--out` is refused, or if the report, the picture or the data can't be written. It's 101 if
+  `--help` can't be, and 102 if memory runs out.

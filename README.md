@@ -35,6 +35,8 @@ chance, and count as finding it.** That's likeliest with few antennas or snapsho
 `--plant` takes arcminutes east, arcminutes north and a brightness. `--help` lists every option.
 
 `--data` refuses a folder that already holds an observation, so give each run a folder of its own.
+That and `--out` are checked before observing. If the picture can't be saved after all, as on a full
+disk, you still get the report.
 
 ## How it works
 
@@ -99,6 +101,13 @@ Proved:
 
 Those proofs begin at the observation's plan. That the plan has the command line's numbers is only
 tested.
+
+Also proved, of the command itself:
+- **A run that's refused** for its `--data` or `--out` doesn't observe, save a snapshot or the
+  picture, or print the report. Which runs are refused, and that the checks themselves change no
+  file, are only tested.
+- **Once there's a map, the command tries to print,** even if the picture can't be saved. That it
+  prints the whole report is only tested.
 
 `stet prove` lists one assumption, which is that the reads in `Window.copy_to` that a claim repeats
 don't panic. The function makes the same reads itself, and is proved never to panic.

@@ -5,10 +5,15 @@ import ./observation { Snapshot }
 // A folder that held no observation, and that other runs are kept out of until this is dropped.
 pub type Folder { path: Path, lock: io.Lock? }
 
-pub data Occupied { folder: Text }
+pub type Refusal = occupied(folder: Text) | data_name(path: Text)
 
-pub Occupied is Shown {
-  fn text(self) -> LogLine { "{@folder} already holds an observation" }
+pub Refusal is Shown {
+  fn text(self) -> LogLine {
+    match self {
+      :occupied(folder) => "{folder} already holds an observation"
+      :data_name(path) => "{path}: that name is for an observation's signs or counts"
+    }
+  }
 }
 
 // Makes the folder if it's missing. If another run is saving there, this waits for it to end.
@@ -23,11 +28,17 @@ pub fn Folder.reserve(path: Path) -> Folder {
 
   // The lock comes first, or two runs could both find the folder empty. Some disks have no locks.
   lock: io.Lock? = io.lock("{path}/") catch io.Error { reason: :unsupported, .. } { none }
-  if io.list_names(path).any(name => is_data_name(name)) {
-    fail Occupied { folder: path.display() }
-  }
+  if io.list_names(path).any(name => is_data_name(name)) { fail Refusal.occupied(path.display()) }
 
   Folder { path, lock }
+}
+
+// Fails if saving at `path` could replace an observation's signs or counts, or add to them.
+pub fn refuse_data_name(path: Path) {
+  target = io.real_path(path) catch io.Error { reason: :missing, .. } { path.display() }
+  if target.split('/').last() is some(name) and is_data_name(name) {
+    fail Refusal.data_name(path.display())
+  }
 }
 
 // Whether it's signs-N.txt or counts-N.csv, where N is three or more digits.

@@ -6,6 +6,7 @@ import random
 import ./data_files
 import ./observation { LagCount, Plan, Snapshot, SnapshotCount }
 import ./picture
+import ./picture_file
 import ./receivers { Noise }
 import ./report
 import ./sky { Source }
@@ -71,15 +72,35 @@ fn Options.planted(self) -> List<Source> {
 }
 
 fn run(options: Options) {
+  // A run that's refused doesn't observe, save a snapshot or the picture, or print the report.
+  claim if data_files.Folder.reserve failed or picture_file.check failed {
+    observation.observe never called
+      and observation.survey never called
+      and data_files.Folder.save never called
+      and io.save never called
+      and io.write_stdout never called
+  }
+
+  claim never uses files except [
+    data_files.Folder.reserve,
+    data_files.Folder.save,
+    picture_file.check,
+    io.save,
+  ]
+
   // Once there's a map, no failure gets in the way of printing the report.
   claim after observation.observe returned _ { io.write_stdout called }
   claim after observation.survey returned _ { io.write_stdout called }
 
   (plan, sources) = (options.plan(), options.planted())
   if options.threads is some(most) { cores.at_most(most) }
+
+  // The folder comes first, since the picture may go in one that it makes.
+  reserved = options.data.map(folder => data_files.Folder.reserve(folder.path()))
+  if options.out is some(file) { picture_file.check(file.path()) }
+
   var sections: List<Text> = [report.summary(plan)]
-  image = if options.data?.path() is some(path) {
-    folder = data_files.Folder.reserve(path)
+  image = if reserved is some(folder) {
     observation.observe(plan, sources, pixels_per_arcminute, cores.count(), snapshot => {
       folder.save(snapshot)
       if snapshot.index == 0 { sections.append(glimpse(snapshot)) }
@@ -92,8 +113,15 @@ fn run(options: Options) {
 
   sections.push(report.map(image))
   sections.push(report.findings(image, sources, plan.telescope.resolution()))
-  if options.out is some(file) { io.save(file.path(), picture.draw(image, sources)) }
-  io.write_stdout(sections.join("\n"))
+  text = sections.join("\n")
+  if options.out is some(file) {
+    io.save(file.path(), picture.draw(image, sources)) catch unsaved {
+      io.write_stdout(text) catch unprinted { Log.line("skymap: {unprinted}") }
+      fail unsaved
+    }
+  }
+
+  io.write_stdout(text)
 }
 
 fn glimpse(snapshot: Snapshot) -> List<Text> {
@@ -104,7 +132,7 @@ fn main() -> u8 {
   run(cli.read<Options>("skymap")) catch e {
     return match e {
       cli.Error(mistake) => cli.report(mistake)
-      data_files.Occupied(taken) => io.report(1, "skymap: {taken}")
+      data_files.Refusal(refusal) => io.report(1, "skymap: {refusal}")
       io.Error(failure) => io.report(1, "skymap: {failure}")
     }
   }

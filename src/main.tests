@@ -147,6 +147,7 @@ table BadPicture     | path: Str              | reason: Str {
   folder_with_slash  | "mine/"                | "it's a folder"
   link_to_folder     | "link"                 | "it's a folder"
   earlier_signs      | "old/signs-000.txt"    | "that name is for an observation's signs or counts"
+  link_to_signs      | "signs"                | "that name is for an observation's signs or counts"
   more_counts        | "old/counts-064.csv"   | "that name is for an observation's signs or counts"
 }
 
@@ -156,6 +157,7 @@ test "a picture that has no place is refused before observing, and no file chang
     for path in ["mine/map.png", "locked/map.png", "old/signs-000.txt"] { write_file(path, "mine") }
     file_details.chmod("locked", 0o555)
     file_details.make_symlink("mine", "link")
+    file_details.make_symlink("old/signs-000.txt", "signs")
     (bad, before) = (each(BadPicture.all), all_files())
     expect run_command("{tiny} --out {bad.path} {each("", "--data run")}")
       == CommandResult { exit_code: 1, stderr: "skymap: \"{bad.path}\": {bad.reason}\n" }
@@ -172,6 +174,15 @@ test "a picture that doesn't fit on the disk costs neither the report nor the ol
     expect run_command("{tiny} --out map.png")
       == CommandResult { exit_code: 1, stdout, stderr: "skymap: \"map.png\": the disk is full\n" }
     expect all_files() == before
+  })
+}
+
+test "a picture replaces an older one, and nothing is left beside it" with scenarios {
+  with_tool(() => {
+    write_file("map.png", "an older picture")
+    expect run_command("{tiny} --out map.png").exit_code == 0
+    expect all_files().keys() == ["map.png"]
+    expect (read_file_bytes("map.png") else [])[1..4] == "PNG".bytes
   })
 }
 
@@ -195,8 +206,10 @@ const bad_source =
 
 test "a mistake on the command line is explained, and exits with 2" with scenarios {
   with_tool(() => {
+    write_file("run/signs-000.txt", "")
+    also_refused = each("", "--data run --out nowhere/map.png")
     for mistake in Mistake.all {
-      expect run_command(mistake.arguments)
+      expect run_command("{mistake.arguments} {also_refused}")
         == CommandResult { exit_code: 2, stderr: "skymap: {mistake.message} (see --help)\n" }
     }
   })

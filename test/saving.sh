@@ -43,7 +43,25 @@ diff -r alone shared
 # This many samples would take minutes, so only a refusal before observing comes in time.
 long='--samples 20000000000'
 refused nowhere/map.png $long --out nowhere/map.png
+refused nowhere/map.png $long --out nowhere/map.png --data unused
+refused alone $long --out alone
+refused both $long --out both --data both
+refused alone/signs-000.txt $long --out alone/signs-000.txt
 
 "$PROGRAM" --samples 100000 --snapshots 4 --seed 2 --data new/run --out new/map.png > report
 diff "$reports/new-folder.txt" report
 test -s new/map.png
+
+# A picture that fails at the end doesn't cost the report, or the other way round.
+if [ -c /dev/full ]; then
+  status=0
+  "$PROGRAM" --samples 100000 --snapshots 4 --seed 2 --out /dev/full > report 2> error || status=$?
+  test $status = 1
+  grep -q 'the disk is full' error
+  diff "$reports/new-folder.txt" report
+
+  status=0
+  "$PROGRAM" --samples 100000 --snapshots 4 --seed 2 --out map.png > /dev/full 2> error || status=$?
+  test $status = 1
+  cmp map.png new/map.png
+fi
