@@ -8,4 +8,5 @@ while read -r name options; do
 done <<END
 noise --noise 1000000 --samples 400000 --seed 37
 faint --noise 1100
+zero --plant -0.001,0,1
 END
