@@ -134,3 +134,29 @@ test "a faint peak is listed as such, even where a source was planted" {
 
     """
 }
+
+test "a position has a minus sign only if it doesn't print as zero" {
+  (offset, expected) = each(
+    (-0.0, "0.00"),
+    (-1e-300, "0.00"),
+    (-0.0049, "0.00"),
+    (-0.0051, "-0.01"),
+    (-2.675, "-2.67"),
+    (-10.0, "-10.00"),
+  )
+  place = Position { east: offset, north: offset }
+  image = Image.drawn_by(1, position => 1.0 - position.distance_to(place).powi(2) / 1e4)
+  text = findings(image, [Source { position: place, brightness: 1.0 }; 2], 2.0)
+  expect not text.contains("-0.00")
+  expect text.lines()[2].words().list()[3..5] == [expected; 2]
+  expect text.lines()[3].words().list()[2..4] == [expected; 2]
+}
+
+test "a correlation has a minus sign only if it doesn't print as zero" (excess: i8) {
+  count = Count { lag: 0, compared: 2_000_000, disagreed: 1_000_000 + Int(excess) }
+  plot = first_counts(snapshot_with(List.filled(16, count)))
+  shown = under("correlation", plot.lines()[3], plot.lines()[4]) else panic("there's a column")
+  value = shown.to_float() else panic("it's a number")
+  expect shown.starts_with("-") == (value < 0.0)
+  expect value.is_near(spectrum.correlation(count), 0.00005)
+}
