@@ -39,6 +39,7 @@
 - The report lists one more peak than there are sources. A source is found if one of those is within
   the resolution of it, and has a pixel of at least 5 times the noise level. A peak stands for only
   one source. Not finding one isn't an error.
+- A number in the report that prints as zero has no minus sign.
 - `--data` writes signs-NNN.txt, with a line of + and - for each antenna, and counts-NNN.csv, for each
   snapshot. Before observing, it refuses a folder that directly holds anything with such a name, of
   three or more digits, even from a run that was interrupted. Other files are left alone.

@@ -16,6 +16,6 @@ while read -r files report options; do
   [ "$(checksum "$out/map.png")" = "$files" ] || { echo "a file changed: $options"; exit 1; }
   [ "$(checksum "$out/report")" = "$report" ] || { echo "the report changed: $options"; exit 1; }
 done <<END
-2593823333 3404421392 --antennas 12 --samples 100000000 --snapshots 64 --lags 48 --sources 5 --noise 1000
+2593823333 24103768 --antennas 12 --samples 100000000 --snapshots 64 --lags 48 --sources 5 --noise 1000
 2725547849 4167650434 --antennas 27 --samples 8000000 --snapshots 144 --lags 96 --sources 12 --noise 20
 END

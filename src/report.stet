@@ -56,7 +56,7 @@ pub fn first_counts(snapshot: Snapshot) -> Text {
   for i, count in shown {
     correlation = spectrum.correlation(count)
     text.add("{lags.cells[i]}{compared.cells[i]}{disagreed.cells[i]}")
-    text.add("{correlation.to_fixed(4).pad_start(13)}  {bar(correlation / strongest)}\n")
+    text.add("{decimal(correlation, 4).pad_start(13)}  {bar(correlation / strongest)}\n")
   }
 
   text
@@ -156,7 +156,13 @@ fn as_peak(source: Source, strongest: F64) -> Peak {
 }
 
 fn columns(peak: Peak) -> Text {
-  "{peak.position.east.to_fixed(2).pad_start(7)}{number(peak.position.north)}{number(peak.brightness)}"
+  "{decimal(peak.position.east, 2).pad_start(7)}{number(peak.position.north)}{number(peak.brightness)}"
 }
 
-fn number(value: F64) -> Text { value.to_fixed(2).pad_start(8) }
+fn number(value: F64) -> Text { decimal(value, 2).pad_start(8) }
+
+// A number that prints as zero has no minus sign. Rounding it first would move some ties.
+fn decimal(value: F64, places: Size) -> Text {
+  zero = 0.0.to_fixed(places)
+  if value.abs().to_fixed(places) == zero { zero } else { value.to_fixed(places) }
+}

@@ -17,6 +17,6 @@ done <<END
 1960582972 1368364280 --antennas 9 --samples 200000 --snapshots 3 --sources 0 --data out/data
 389524394 1309426987 --antennas 3 --samples 60000 --snapshots 2 --lags 3001 --sources 40 --data out/data
 3431901608 1965460321 --antennas 60 --samples 6000 --snapshots 5 --lags 16 --data out/data
-2628565436 1064084849 --antennas 4 --samples 100000 --snapshots 3 --noise 1e-80 --plant 1,2,1e-300 --plant 0,0,1e-5 --plant 9,9,1e-88 --data out/data
+2628565436 1946048057 --antennas 4 --samples 100000 --snapshots 3 --noise 1e-80 --plant 1,2,1e-300 --plant 0,0,1e-5 --plant 9,9,1e-88 --data out/data
 2537159477 48765502 --antennas 3 --samples 300000 --snapshots 300 --lags 16
 END
