@@ -22,6 +22,7 @@ A map's *noise level* is the standard deviation that a pixel would have if every
 toss. A peak under 5 times that is listed as `(too faint to tell from noise)`, and stands for no
 source. Sidelobes are no part of the noise level, so **a sidelobe can still fall on a source by
 chance, and count as finding it.** That's likeliest with few antennas or snapshots, or many sources.
+Noise itself reaches 5 times its level somewhere in about one map of 200, but seldom on a source.
 
 ## Things to try
 
@@ -121,9 +122,10 @@ Only tested:
 - **Signs** are compared with a plain version that works out every voltage. How near zero an estimate
   can be trusted is a matter of statistics, and not a strict bound: the margin is over 30 standard
   deviations of its rounding error.
-- **A seed's output** is what it was before the program was tuned. test/answers.sh checks eight
-  observations byte for byte, and slow/answers.sh checks the two above. The map's pixels are
-  rounded differently, far below what the report or the picture shows.
+- **A seed's signs, counts and picture** are what they were before the program was tuned.
+  test/answers.sh checks eight observations and their reports byte for byte, and slow/answers.sh
+  checks the two above. The map's pixels are rounded differently, far below what the report or the
+  picture shows.
 - **Sources** that are bright and well apart appear within the resolution of where they were planted,
   at about their relative brightness. test/sources.py checks that of the built program. The map is
   also compared with a direct Fourier sum and with a plain version, and the signals with theory.
