@@ -79,7 +79,8 @@ test "lags and counts of any size can be read under their headings" (
     expect under("lag", headings, line) == "{count.lag}"
     expect under("compared", headings, line) == count.compared.with_commas()
     expect under("disagreed", headings, line) == count.disagreed.with_commas()
-    expect under("correlation", headings, line) == spectrum.correlation(count).to_fixed(4)
+    expect under("correlation", headings, line)
+      == spectrum.correlation(count).to_fixed(4).replace("-0.0000", "0.0000")
   }
 }
 
