@@ -1,8 +1,9 @@
 # Notes
 
 ## Open questions about the spec
-- May a picture be named signs-N.txt or counts-N.csv? It's refused before observing, since it could
-  replace an earlier observation's file or add to them, against rule 8.
+- How plain should the picture make a detection that fitting takes under 5 times the noise level?
+  No shading can set it apart from the noise, so the shades are chosen as if it were at 5 times that
+  level. One whose brightness is zero has no light to show, and has no say in the shading.
 
 ## Rules that must always hold
 1. Every count is the one I'd get by comparing the samples singly, at any lag and any length, and
@@ -13,9 +14,14 @@
 5. A source that's half as bright looks about half as bright, although only signs were kept.
 6. The picture is made from the counts and the array's geometry alone, and never from what was
    planted.
-7. A peak under 5 times the noise level never counts as a found source.
+7. A peak or a detection under 5 times the noise level never counts as a found source.
 8. Saving an observation never changes an earlier one's signs or counts, or adds to them.
 9. A run that's refused leaves my files as they were.
+10. Cleaning loses no light and invents none: the leftover, plus the map that each detection alone
+    would make, is the uncleaned map, to within rounding.
+11. Detections come from the counts and the geometry alone, never from what was planted or how many
+    sources there are, and are the same on any number of threads.
+12. Cleaning always ends, within its limit, and the reason that it gives for stopping is true.
 
 ## Other rules that a user would notice
 - An antenna's samples are for the whole observation, and are split among its short snapshots.
@@ -39,6 +45,15 @@
 - The report lists one more peak than there are sources. A source is found if one of those is within
   the resolution of it, and has a pixel of at least 5 times the noise level. A peak stands for only
   one source. Not finding one isn't an error.
+- With `--clean`, a detection is a point source that's equally bright in every channel. Its
+  brightness is zero or more, and it's anywhere on the map, up to 32 arcminutes out along each axis.
+- Of the leftover's pixels that tie for brightest, cleaning takes the first in reading order.
+- The cleaned map, the detections and their noise level are scaled so that the brightest detection
+  is 1, so a pixel can be above 1. With no detections, the cleaned map is the uncleaned one, and the
+  report ends with the line that says why cleaning stopped.
+- The report lists every detection, even one of brightness zero, brightest first, and of ties the
+  earlier. They're matched with sources and labeled as peaks are.
+- `--clean-limit` under 1, or without `--clean`, is a mistake on the command line.
 - A number in the report that prints as zero has no minus sign.
 - `--data` writes signs-NNN.txt, with a line of + and - for each antenna, and counts-NNN.csv, for each
   snapshot. Before observing, it refuses a folder that directly holds anything with such a name, of
@@ -48,6 +63,8 @@
 - Before observing, `--out` is refused if its folder is missing or can't be written to, or if it's a
   folder or a file that can't be replaced. It may be in a folder that `--data` makes, and it replaces
   an older picture. If saving fails at the end anyway, the whole report is printed, and then the error.
+- A picture named like an observation's files, signs-NNN.txt or counts-NNN.csv, is refused before
+  observing, since it could replace one of them or add to them.
 - A run that's refused prints nothing on standard output. It may leave empty `--data` folders.
 - The exit code is 2 for a mistake on the command line, which comes first. It's 1 if `--data` or
   `--out` is refused, or if the report, the picture or the data can't be written. It's 101 if
