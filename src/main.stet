@@ -100,17 +100,18 @@ fn run(options: Options) {
   if options.out is some(file) { picture_file.check(file.path()) }
 
   var sections: List<Text> = [report.summary(plan)]
-  image = if reserved is some(folder) {
+  observed = if reserved is some(folder) {
     observation.observe(plan, sources, pixels_per_arcminute, cores.count(), snapshot => {
       folder.save(snapshot)
       if snapshot.index == 0 { sections.append(glimpse(snapshot)) }
     })
   } else {
-    (map, first) = observation.survey(plan, sources, pixels_per_arcminute, cores.count())
+    (surveyed, first) = observation.survey(plan, sources, pixels_per_arcminute, cores.count())
     sections.append(glimpse(first))
-    map
+    surveyed
   }
 
+  image = observed.image
   sections.push(report.map(image))
   sections.push(report.findings(image, sources, plan.telescope.resolution()))
   text = sections.join("\n")

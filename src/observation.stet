@@ -9,6 +9,7 @@ import ./painting { Canvas, Measurement, Painter, Total }
 import ./receivers { Listener, Noise }
 import ./signs { Signs, Stream, word_bits }
 import ./sky { Source }
+import ./spectra { Spectra }
 import ./spectrum { Spectrometer }
 import ./telescope {
   Pair, SkyVector, Telescope, delay, field_center, hours_observed, longest_delay,
@@ -20,7 +21,8 @@ pub type ThreadCount = Size where it >= 1
 // A source in a corner of the field is over 6 lags from the middle one, so fewer would miss it.
 pub type LagCount = Int where it >= 16
 
-// `samples` is for each antenna, over all of the snapshots.
+// `samples` is for each antenna, over all of the snapshots. Keeping the spectra takes memory for
+// each pair in each snapshot.
 pub data Plan {
   telescope: Telescope,
   samples: Size,
@@ -28,7 +30,11 @@ pub data Plan {
   lags: LagCount,
   noise: Noise,
   seed: u64,
+  keeps_spectra: Bool = false,
 } where is_long_enough(samples, snapshots, lags)
+
+// The map is scaled so that its brightest pixel is 1. There are spectra if the plan keeps them.
+pub data Observation { image: Image, spectra: Spectra? }
 
 // A snapshot is so short that the Earth is taken to stand still during it. `hours` is the time
 // since the field was at its highest.
@@ -45,8 +51,11 @@ type Observer { plan: Plan, sources: [Source], spectrometer: Spectrometer, paint
 // A snapshot to take, and how many threads may share it.
 data Job { index: Size, seed: u64, threads: ThreadCount }
 
-// `samples` is how many each antenna took.
-data Outcome { snapshot: Snapshot, canvas: Canvas, samples: Size }
+// `samples` is how many each antenna took. There are measurements if the plan keeps the spectra.
+data Outcome { snapshot: Snapshot, canvas: Canvas, samples: Size, measurements: List<Measurement>? }
+
+// What the finished snapshots add up to. `kept` has their measurements, beside each one's index.
+type Results { total: Total, kept: List<(Size, List<Measurement>)> = [] }
 
 // Whether it has every two antennas exactly once, and each count is what comparing their signs
 // singly would find.
@@ -77,15 +86,14 @@ pub fn is_long_enough(samples: Size, snapshots: SnapshotCount, lags: LagCount) -
   samples / snapshots - longest_delay >= lags
 }
 
-// Returns the map, scaled so that its brightest pixel is 1. The threads share one snapshot at a
-// time, and `inspect` sees all of its signs and counts.
+// The threads share one snapshot at a time, and `inspect` sees all of its signs and counts.
 pub fn observe<E>(
   plan: Plan,
   sources: [Source],
   scale: PixelsPerArcminute,
   threads: ThreadCount,
   inspect: fn(Snapshot) fails E,
-) -> Image {
+) -> Observation {
   // Each snapshot is taken once, in order, with the seed that a survey would give it.
   claim before Observer.take_snapshot(_, job, _) {
     job.index == Observer.take_snapshot.calls.size and job.seed == seed_of(plan.seed, job.index)
@@ -95,32 +103,32 @@ pub fn observe<E>(
   claim if succeeds { Observer.take_snapshot.calls.size == plan.snapshots }
 
   observer = Observer.new(plan, sources, scale)
-  var total = observer.blank_total(), seeds = random.new(plan.seed)
+  var results = observer.blank_results(), seeds = random.new(plan.seed)
   for index in 0..plan.snapshots {
     invariant identical(seeds, seeds_after(plan.seed, index))
 
     outcome = observer.take_snapshot(Job { index, seed: seeds.next(), threads }, :everything)
-    total.add(outcome.canvas)
+    results.add(outcome)
     inspect(outcome.snapshot)
   }
 
-  observer.normalized(total)
+  observer.finish(results)
 }
 
-// Returns the same map as `observe`, and a glimpse of the first snapshot. It's faster, since each
+// Returns the same as `observe`, and a glimpse of the first snapshot. It's faster, since each
 // thread has a snapshot of its own, and smaller, since signs are forgotten once they're counted.
 pub fn survey(
   plan: Plan,
   sources: [Source],
   scale: PixelsPerArcminute,
   threads: ThreadCount,
-) -> (Image, Snapshot) {
+) -> (Observation, Snapshot) {
   claim before Agenda.new(planned, _) { identical(planned, plan) }
   claim before Observer.new(planned, _, _) { identical(planned, plan) }
 
   observer = Observer.new(plan, sources, scale)
   agenda = parallel.work_through(
-    Agenda.new(plan, observer.blank_total()),
+    Agenda.new(plan, observer.blank_results()),
     at_once: threads,
     next: (edit agenda) => {
       claim Agenda.next.calls.size == 1 and Agenda.next returned result
@@ -137,7 +145,8 @@ pub fn survey(
 
   // A proof can't see that `work_through` finishes each job that it takes.
   if agenda.samples_taken != plan.samples { panic("a snapshot was lost or repeated") }
-  (observer.normalized(agenda.total), agenda.first else panic("there's at least one snapshot"))
+  Agenda { results, first, .. } = take agenda
+  (observer.finish(results), first else panic("there's at least one snapshot"))
 }
 
 fn Observer.new(plan: Plan, sources: [Source], scale: PixelsPerArcminute) -> Observer {
@@ -166,13 +175,15 @@ fn Observer.take_snapshot(self, job: Job, detail: Detail) -> Outcome {
   hours = hours_observed * ((F64(job.index) + 0.5) / F64(@plan.snapshots) - 0.5)
   places = @plan.telescope.places(hours)
   (streams, tallies) = @listen_and_count(job, places, detail)
+  measurements: List<Measurement>? = if @plan.keeps_spectra {
+    tallies.map(tally => @measure(tally, places))
+  } else {
+    none
+  }
+
   var canvas = @painter.blank_canvas()
   @painter.paint(edit canvas, job.threads, tallies.size, i => {
-    counted = pair_counts(tallies[i], places)
-    Measurement {
-      baseline: counted.baseline,
-      visibilities: @spectrometer.visibilities(counted.counts),
-    }
+    if measurements is some(measured) { measured[i] } else { @measure(tallies[i], places) }
   })
 
   for tally in tallies {
@@ -190,6 +201,15 @@ fn Observer.take_snapshot(self, job: Job, detail: Detail) -> Outcome {
     snapshot: Snapshot { index: job.index, hours, streams, pairs },
     canvas,
     samples: @plan.samples_in(job.index),
+    measurements,
+  }
+}
+
+fn Observer.measure(self, tally: Tally, places: [SkyVector]) -> Measurement {
+  counted = pair_counts(tally, places)
+  Measurement {
+    baseline: counted.baseline,
+    visibilities: @spectrometer.visibilities(counted.counts),
   }
 }
 
@@ -296,15 +316,36 @@ spec fn streams_of(listener: Listener, samples: Int) -> [Stream] {
   listener.recorded.map(words => Stream { words, size: samples })
 }
 
-fn Observer.blank_total(self) -> Total {
+fn Observer.blank_results(self) -> Results {
   measurements = F64(@plan.snapshots) * F64(@plan.telescope.pairs().size)
-  @painter.blank_total(measurements * @spectrometer.most_strength())
+  Results { total: @painter.blank_total(measurements * @spectrometer.most_strength()) }
 }
 
-fn Observer.normalized(self, total: Total) -> Image {
-  var image = @painter.image(total)
+fn Results.add(edit self, outcome: Outcome) {
+  @total.add(outcome.canvas)
+  if outcome.measurements is some(measured) { @kept.push((outcome.snapshot.index, measured)) }
+}
+
+// They're in the snapshots' order, whichever finished first.
+fn Results.into_measurements(take self) -> List<Measurement> {
+  var kept = take @kept, all = List<Measurement>()
+  kept.sort_by(((index, _)) => index)
+  for (_, measured) in take kept { all.append(measured) }
+  all
+}
+
+fn Observer.finish(self, take results: Results) -> Observation {
+  var image = @painter.image(results.total), kept: Spectra? = none
+  if @plan.keeps_spectra {
+    kept = Spectra {
+      frequencies: @spectrometer.frequencies,
+      measurements: results.into_measurements(),
+      noise_level: image.noise_level,
+    }
+  }
+
   image.normalize()
-  image
+  Observation { image, spectra: kept }
 }
 
 fn Plan.samples_in(self, snapshot: Int) -> Int { share(@samples, @snapshots, snapshot) }

@@ -10,7 +10,7 @@ fn small_plan(noise: Noise, seed: u64, antennas: Size = 8) -> Plan {
   Plan { telescope: Telescope.new(antennas), samples: 24_001, snapshots: 8, lags: 24, noise, seed }
 }
 
-fn map_of(plan: Plan, sources: [Source]) -> Image { survey(plan, sources, 1, 4).0 }
+fn map_of(plan: Plan, sources: [Source]) -> Image { survey(plan, sources, 1, 4).0.image }
 
 // No two of these are mirror images, so a flipped axis or a wrong sign can't pass.
 test "sources appear where they were planted, in order of brightness" {
@@ -72,7 +72,7 @@ test "the map can be made again from the counts, without knowing what was plante
   var snapshots = List<Snapshot>()
   observed = observe(plan, sources, 1, 1, snapshot => snapshots.push(snapshot))
   expected = map_from_counts(plan, snapshots)
-  for image in [observed, map_of(plan, sources)] {
+  for image in [observed.image, map_of(plan, sources)] {
     for i, pixel in image.pixels { expect pixel.is_near(expected.pixels[i], 1e-9) }
   }
 }
@@ -132,7 +132,7 @@ test "the noise level is the middle pixel's standard deviation, worked out count
         variance += weight * weight * plain_variance(count.compared)
       }
     }
-  })
+  }).image
 
   expected = variance.sqrt() * image.at(32, 32) / middle
   expect (image.noise_level / expected).is_near(1.0, 0.001)
@@ -192,8 +192,8 @@ test "a survey has an observation's map, and the start of its first snapshot, on
   (plan, sources) =
     (Plan { ..small_plan(1.0, 7, antennas: 3), snapshots: 3 }, [source_at(5.0, 9.0, 1.0)])
   var snapshots = List<Snapshot>()
-  expected = observe(plan, sources, 1, each(1, 3), snapshot => snapshots.push(snapshot))
-  (image, first) = survey(plan, sources, 1, each(1, 2, 64))
+  expected = observe(plan, sources, 1, each(1, 3), snapshot => snapshots.push(snapshot)).image
+  (Observation { image, .. }, first) = survey(plan, sources, 1, each(1, 2, 64))
   expect image.pixels == expected.pixels and image.noise_level == expected.noise_level
   expect first.pairs == snapshots[0].pairs[..1]
   expect first.streams.map(stream => stream.spell(64))
@@ -201,10 +201,20 @@ test "a survey has an observation's map, and the start of its first snapshot, on
 }
 
 // Tests run one job at a time, so this plays the part of four threads.
-test "snapshots that finish in any order make the same map" (seed: u64) {
-  plan = Plan { ..small_plan(1.0, 8, antennas: 2), samples: 10 * 600, snapshots: 10, lags: 16 }
+test "snapshots that finish in any order make the same map and spectra" (
+  seed: u64,
+  keeps_spectra: Bool,
+) {
+  plan = Plan {
+    ..small_plan(1.0, 8, antennas: 2),
+    samples: 10 * 600,
+    snapshots: 10,
+    lags: 16,
+    keeps_spectra,
+  }
+
   observer = Observer.new(plan, [], 1)
-  var agenda = Agenda.new(plan, observer.blank_total())
+  var agenda = Agenda.new(plan, observer.blank_results())
   var running = List<Job>(), rng = random.new(seed)
   loop {
     while running.size < 4 and agenda.next(4) is some(job) { running.push(job) }
@@ -213,8 +223,24 @@ test "snapshots that finish in any order make the same map" (seed: u64) {
   }
 
   expect agenda.started == 10 and agenda.samples_taken == plan.samples and agenda.first?.index == 0
-  (image, expected) = (observer.normalized(agenda.total), survey(plan, [], 1, 1).0)
-  expect image.pixels == expected.pixels and image.noise_level == expected.noise_level
+  expect observer.finish(agenda.results) == survey(plan, [], 1, 1).0
+}
+
+test "spectra are kept only if the plan asks, and they make the same map" {
+  (plan, sources) = (small_plan(1.0, 7, antennas: 4), [source_at(5.0, 9.0, 1.0)])
+  (usual, _) = survey(plan, sources, 1, 2)
+  expect usual.spectra is none
+
+  keeping = Plan { ..plan, keeps_spectra: true }
+  (observed, _) = survey(keeping, sources, 1, each(1, 3))
+  expect observed.image == usual.image and observed == observe(keeping, sources, 1, 2, _ => {})
+
+  kept = observed.spectra else panic("the plan keeps them")
+  expect kept.measurements.size == 8 * 6
+  var again = kept.map(1, 2)
+  again.normalize()
+  expect again.noise_level.is_near(usual.image.noise_level, 1e-12)
+  for i, pixel in again.pixels { expect pixel.is_near(usual.image.pixels[i], 1e-12) }
 }
 
 type Enough {}

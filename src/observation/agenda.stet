@@ -6,7 +6,7 @@ part of observation
 type Agenda {
   snapshots: SnapshotCount,
   seeds: random.Rng,
-  total: Total,
+  results: Results,
   started: Size = 0,
   samples_taken: Size = 0,
   first: Snapshot? = none,
@@ -32,13 +32,13 @@ spec fn seed_of(seed: u64, index: Int) -> u64 {
   seeds.next()
 }
 
-fn Agenda.new(plan: Plan, take total: Total) -> Agenda {
+fn Agenda.new(plan: Plan, take results: Results) -> Agenda {
   claim result.snapshots == plan.snapshots and result.seed == plan.seed and result.jobs.size == 0
 
   Agenda {
     snapshots: plan.snapshots,
     seeds: random.new(plan.seed),
-    total,
+    results,
     seed: proof_only(plan.seed),
   }
 }
@@ -57,7 +57,7 @@ fn Agenda.next(edit self, threads: ThreadCount) -> Job? {
 }
 
 fn Agenda.finish(edit self, take outcome: Outcome) {
-  @total.add(outcome.canvas)
+  @results.add(outcome)
   @samples_taken += outcome.samples
   if outcome.snapshot.index == 0 { @first = outcome.snapshot }
 }
