@@ -6,6 +6,7 @@ import ./painting { Measurement, Painter }
 // The channels' `frequencies` are evenly spaced. There's a measurement for each pair in each
 // snapshot. `noise_level` is that of their map, before it's scaled.
 pub data Spectra { frequencies: List<F64>, measurements: List<Measurement>, noise_level: F64 }
+  where frequencies.size >= 2
 
 // Returns the map, unscaled. It's the same on any number of threads.
 pub fn Spectra.map(self, scale: PixelsPerArcminute, threads: Size) -> Image {
