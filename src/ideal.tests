@@ -57,3 +57,26 @@ fn with_added(take measured: Spectra, detections: [Detection], sign: F64) -> Spe
 
   measured
 }
+
+// Half of the sum of the squares of what the detections leave.
+pub fn plain_misfit(measured: Spectra, detections: [Detection]) -> F64 {
+  var sum = 0.0
+  for measurement in plain_subtracted(measured, detections).measurements {
+    for left in measurement.visibilities { sum += left.re * left.re + left.im * left.im }
+  }
+
+  sum / 2.0
+}
+
+// Unknowns are numbered as a Misfit's are.
+pub fn nudged(detections: [Detection], unknown: Size, change: F64) -> List<Detection> {
+  var moved = copy detections
+  edit detection = moved[unknown / 3]
+  match unknown % 3 {
+    0 => detection.brightness += change
+    1 => detection.position.east += change
+    else => detection.position.north += change
+  }
+
+  moved
+}
