@@ -20,6 +20,9 @@ pub fn Spectra.map(self, scale: PixelsPerArcminute, threads: Size) -> Image {
   painter.image(total)
 }
 
+// How bright their map shows a point source that gives each channel a strength of 1.
+pub fn Spectra.gain(self) -> F64 { F64(@measurements.size) * F64(@frequencies.size) }
+
 // No pixel is further from zero than this.
 fn Spectra.strength(self) -> F64 {
   math.sum_of(@measurements, measurement => {
