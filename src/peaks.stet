@@ -27,6 +27,19 @@ pub fn find(image: Image, count: Size) -> List<Peak> {
   found
 }
 
+// It may be on the edge. Of pixels that tie, it's the first in reading order.
+pub fn brightest_pixel(image: Image) -> Peak {
+  var best: Size = 0
+  for i, pixel in image.pixels {
+    if pixel > image.pixels[best] { best = i }
+  }
+
+  Peak {
+    position: image.position(F64(best / image.side()), F64(best % image.side())),
+    brightness: image.pixels[best],
+  }
+}
+
 // Returns, for each peak, the index of the nearest source within `resolution` that no earlier peak
 // has taken. So two sources that blur into one peak don't both count as found.
 pub fn identify(found: [Peak], sources: [Source], resolution: F64, noise_level: F64) -> List<Int?> {

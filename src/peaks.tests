@@ -45,3 +45,10 @@ test "a peak stands for a source from exactly five times the noise level" {
   sources = [source_at(0.0, 0.0), source_at(20.0, 0.0)]
   expect identify([peak_at(0.0, 0.625), peak_at(20.0, 0.624999)], sources, 2.0, 0.125) == [0, none]
 }
+
+test "of the brightest pixels, the first in reading order is taken, even on the edge" {
+  tied = [(-32.0, 5.0), (9.0, 4.0), (32.0, -32.0)]
+  image = Image.drawn_by(2, at => if tied.has((at.east, at.north)) { -1.0 } else { -2.0 })
+  expect brightest_pixel(image)
+    == Peak { position: Position { east: -32.0, north: 5.0 }, brightness: -1.0 }
+}
