@@ -3,6 +3,7 @@ import cli
 import cores
 import io
 import random
+import ./cleaning
 import ./data_files
 import ./observation { LagCount, Plan, Snapshot, SnapshotCount }
 import ./picture
@@ -13,6 +14,7 @@ import ./sky { Source }
 import ./telescope { AntennaCount, Telescope, longest_delay }
 
 const default_sources = 5
+const default_clean_limit = 50
 const pixels_per_arcminute = 4
 
 type ThreadCount = Int where it >= 1
@@ -27,6 +29,8 @@ data Options {
   sources: Size?,                 // how many sources to invent, in place of 5
   plant: List<Source>,            // plant your own source, at offsets from -30 to 30 arcminutes
   seed: u64 = 1,                  // chooses the sky and the noise
+  clean: Bool,                    // clean the sidelobes away, to show the faint sources
+  clean_limit: cleaning.Limit?,   // with --clean, the most detections to make, in place of 50
   threads: ThreadCount?,          // use at most this many threads
   out: cli.File?,                 // save the map as a PNG picture
   data: cli.File?,                // save each snapshot's signs and counts in this folder
@@ -44,6 +48,10 @@ fn Options.plan(self) -> Plan {
     )
   }
 
+  if @clean_limit is not none and not @clean {
+    fail cli.invalid("skymap", "--clean-limit needs --clean")
+  }
+
   Plan {
     telescope: Telescope.new(@antennas),
     samples: @samples,
@@ -51,6 +59,7 @@ fn Options.plan(self) -> Plan {
     lags: @lags,
     noise: @noise,
     seed: @seed,
+    keeps_spectra: @clean,
   }
 }
 
@@ -112,8 +121,18 @@ fn run(options: Options) {
   }
 
   image = observed.image
+  resolution = plan.telescope.resolution()
+  cleaned = observed.spectra.map(measured => {
+    limit = options.clean_limit else default_clean_limit
+    cleaning.clean(measured, pixels_per_arcminute, limit, cores.count()).restored(resolution)
+  })
+
   sections.push(report.map(image))
-  sections.push(report.findings(image, sources, plan.telescope.resolution()))
+  sections.push(report.findings(image, sources, resolution))
+  if cleaned is some(map) {
+    sections.push(report.after_cleaning(map, sources, resolution))
+  }
+
   text = sections.join("\n")
   if options.out is some(file) {
     io.save(file.path(), picture.draw(image, sources)) catch unsaved {

@@ -47,6 +47,40 @@ test "no source is found when the antennas hear only noise" with scenarios {
   })
 }
 
+test "--clean adds to the report, and finds a source that sidelobes had buried" with scenarios {
+  with_tool(() => {
+    options =
+      "--antennas 6 --samples 40000 --snapshots 2 --noise 1 --plant 5,-3,1 --plant -15,12,0.1"
+    usual = run_command(options).stdout
+    expect usual.ends_with("Found 1 of 2 sources to within the resolution.\n")
+    (more, outcome, found) = each(
+      ("", "2 detections, and stopped at the noise", 2),
+      ("--clean-limit 9223372036854775807", "2 detections, and stopped at the noise", 2),
+      ("--clean-limit 1 --data run", "1 detection, and stopped at the limit", 1),
+    )
+    output = run_command("{options} --clean {more}").stdout
+    expect output.starts_with("{usual}\nCleaning made {outcome}.\nThe noise level is 0.0")
+    expect output.ends_with("Found {found} of 2 sources after cleaning.\n")
+  })
+}
+
+// A source this faint changes no sign, and with no noise the receivers' own generators don't
+// matter.
+test "the detections depend on the counts, and not on what was planted" with scenarios {
+  with_tool(() => {
+    options = "{small} --noise 0 --plant 5,-3,1 --plant -15,12,0.4 --clean"
+    found = detections_in(run_command(options).stdout)
+    expect found.size >= 2
+    expect detections_in(run_command("{options} --plant 5.5,-3,1e-80 --plant 9,9,1e-80").stdout)
+      == found
+  })
+}
+
+fn detections_in(output: Str) -> List<Text> {
+  rows = output.cut_text("The detections").1 else ""
+  rows.lines().map(row => "{row.first_bytes(23)}").filter(row => row.count(".") == 3)
+}
+
 test "--data saves every snapshot's signs and counts" with scenarios {
   with_tool(() => {
     expect run_command("{small} --sources 1 --data saved").exit_code == 0
@@ -159,7 +193,7 @@ test "a picture that has no place is refused before observing, and no file chang
     file_details.make_symlink("mine", "link")
     file_details.make_symlink("old/signs-000.txt", "signs")
     (bad, before) = (each(BadPicture.all), all_files())
-    expect run_command("{tiny} --out {bad.path} {each("", "--data run")}")
+    expect run_command("{tiny} --out {bad.path} {each("", "--data run", "--clean")}")
       == CommandResult { exit_code: 1, stderr: "skymap: \"{bad.path}\": {bad.reason}\n" }
     expect all_files() == before
   })
@@ -169,9 +203,10 @@ test "a picture that doesn't fit on the disk costs neither the report nor the ol
     with scenarios {
   with_tool(() => {
     write_file("map.png", "an older picture")
-    (before, stdout) = (all_files(), run_command(tiny).stdout)
+    options = "{tiny} {each("", "--noise 0 --clean")}"
+    (before, stdout) = (all_files(), run_command(options).stdout)
     main_host().edit_disk((edit disk) => { disk.free_bytes = 100 })
-    expect run_command("{tiny} --out map.png")
+    expect run_command("{options} --out map.png")
       == CommandResult { exit_code: 1, stdout, stderr: "skymap: \"map.png\": the disk is full\n" }
     expect all_files() == before
   })
@@ -197,6 +232,8 @@ table Mistake    | arguments: Str                          | message: Str {
   two_skies      | "--sources 1 --plant 0,0,1"             | "give --sources or --plant, but not both"
   silence        | "--sources 0 --noise 0"                 | "with no sources and no noise, there's nothing to hear"
   outside_field  | "--plant 31,0,1"                        | bad_source
+  no_detections  | "--clean --clean-limit 0"               | "--clean-limit must be at least 1"
+  only_a_limit   | "--clean-limit 3"                       | "--clean-limit needs --clean"
 }
 
 const too_short = "--samples must give each snapshot at least 501 more samples than there are lags"

@@ -1,4 +1,5 @@
 // The text that the command prints.
+import ./cleaning { CleanedMap }
 import ./imaging { Image, half_width }
 import ./observation { Plan, Snapshot }
 import ./peaks { Peak }
@@ -78,9 +79,13 @@ fn bar(value: F64) -> Text {
 }
 
 pub fn map(image: Image) -> Text {
+  "All of the pairs together make a map, with north up and east to the left.\n"
+    + "Its shades \"{shades}\" run from 0 to 1.\n\n{framed(image)}"
+}
+
+fn framed(image: Image) -> Text {
   border = "      +{"-".repeat(2 * half_width + 1)}+\n"
-  var text = "All of the pairs together make a map, with north up and east to the left.\n"
-  text.add("Its shades \"{shades}\" run from 0 to 1.\n\n{border}")
+  var text = copy border
   for down in 0..=2 * half_width by arcminutes_per_line {
     text.add("{tick(half_width - down).pad_start(5)} |")
     for across in 0..=2 * half_width { text.push(shade(brightest_in_cell(image, down, across))) }
@@ -119,20 +124,45 @@ fn brightest_in_cell(image: Image, down: Int, across: Int) -> F64 {
 
 // Lists one more peak than there are sources, to show how high the noise and sidelobes reach.
 pub fn findings(image: Image, sources: [Source], resolution: F64) -> Text {
-  found = peaks.find(image, sources.size + 1)
-  matches = peaks.identify(found, sources, resolution, image.noise_level)
+  comparison(:peaks, peaks.find(image, sources.size + 1), sources, resolution, image.noise_level)
+}
+
+pub fn after_cleaning(cleaned: CleanedMap, sources: [Source], resolution: F64) -> Text {
+  made = cleaned.detections.size.with_noun("detection", "detections")
+  outcome = "Cleaning made {made}, and stopped at the {cleaned.stop.name}.\n"
+  if cleaned.detections.is_empty() { return outcome }
+  noise_level = cleaned.image.noise_level
+  "{outcome}The noise level is {decimal(noise_level, 4)}.\n\n{framed(cleaned.image)}\n"
+    + comparison(:detections, cleaned.detections, sources, resolution, noise_level)
+}
+
+// `places` is how many decimals a brightness has.
+table Listing | heading: Str          | places: Size | ending: Str {
+  peaks       | "The brightest peaks" | 2            | "to within the resolution"
+  detections  | "The detections"      | 3            | "after cleaning"
+}
+
+// Lists what was found beside what was planted.
+fn comparison(
+  listing: Listing,
+  found: [Peak],
+  sources: [Source],
+  resolution: F64,
+  noise_level: F64,
+) -> Text {
+  matches = peaks.identify(found, sources, resolution, noise_level)
   strongest = sources.map(source => source.brightness).max() else 1.0
   var text = """
-    The brightest peaks        What was planted
+    {listing.heading.pad_end(27)}What was planted
        east   north  bright       east   north  bright   off by
 
     """
   for i, peak in found {
-    text.add("{columns(peak)}    ")
+    text.add("{columns(peak, listing)}    ")
     if matches[i] is some(index) {
       off_by = peak.position.distance_to(sources[index].position)
-      text.add("{columns(as_peak(sources[index], strongest))}{number(off_by)}'\n")
-    } else if peak.is_too_faint(image.noise_level) {
+      text.add("{columns(as_peak(sources[index], strongest), listing)}{number(off_by)}'\n")
+    } else if peak.is_too_faint(noise_level) {
       text.add("  (too faint to tell from noise)\n")
     } else {
       text.add("  (noise or a sidelobe)\n")
@@ -141,13 +171,12 @@ pub fn findings(image: Image, sources: [Source], resolution: F64) -> Text {
 
   for index, source in sources {
     if not matches.has(index) {
-      text.add("{"  (not found)".pad_end(27)}{columns(as_peak(source, strongest))}\n")
+      text.add("{"  (not found)".pad_end(27)}{columns(as_peak(source, strongest), listing)}\n")
     }
   }
 
   count = matches.count(each => each is not none)
-  text
-    + "\nFound {count} of {sources.size.with_noun("source", "sources")} to within the resolution.\n"
+  text + "\nFound {count} of {sources.size.with_noun("source", "sources")} {listing.ending}.\n"
 }
 
 // The peak that a perfect map would have.
@@ -155,8 +184,9 @@ fn as_peak(source: Source, strongest: F64) -> Peak {
   Peak { position: source.position, brightness: source.brightness / strongest }
 }
 
-fn columns(peak: Peak) -> Text {
-  "{decimal(peak.position.east, 2).pad_start(7)}{number(peak.position.north)}{number(peak.brightness)}"
+fn columns(peak: Peak, listing: Listing) -> Text {
+  brightness = decimal(peak.brightness, listing.places).pad_start(8)
+  "{decimal(peak.position.east, 2).pad_start(7)}{number(peak.position.north)}{brightness}"
 }
 
 fn number(value: F64) -> Text { decimal(value, 2).pad_start(8) }

@@ -136,6 +136,40 @@ test "a faint peak is listed as such, even where a source was planted" {
     """
 }
 
+test "every detection is listed and labeled as a peak is, with three decimals" {
+  cleaned = CleanedMap {
+    image: Image.drawn_by(1, noise_level: 0.002, _ => 0.0),
+    detections: [(8.0, 1.0), (8.5, 0.0126), (-4.0, 0.0099), (-0.001, 0.0)].map(
+      ((east, brightness)) => Peak { position: Position { east, north: 0.0 }, brightness }
+    ),
+    stop: :floor,
+  }
+
+  sources = [(8.0, 4.0), (-4.0, 0.05)].map(((east, brightness)) => Source {
+    position: Position { east, north: 0.0 },
+    brightness,
+  })
+
+  text = after_cleaning(cleaned, sources, 1.0)
+  expect text.starts_with(
+    "Cleaning made 4 detections, and stopped at the floor.\nThe noise level is 0.0020.\n\n      +-"
+  )
+  expect text.ends_with("""
+    -30'
+
+    The detections             What was planted
+       east   north  bright       east   north  bright   off by
+       8.00    0.00   1.000       8.00    0.00   1.000    0.00'
+       8.50    0.00   0.013      (noise or a sidelobe)
+      -4.00    0.00   0.010      (too faint to tell from noise)
+       0.00    0.00   0.000      (too faint to tell from noise)
+      (not found)                -4.00    0.00   0.013
+
+    Found 1 of 2 sources after cleaning.
+
+    """)
+}
+
 test "a position has a minus sign only if it doesn't print as zero" {
   (offset, expected) = each(
     (-0.0, "0.00"),

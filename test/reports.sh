@@ -9,4 +9,10 @@ done <<END
 noise --noise 1000000 --samples 400000 --seed 37
 faint --noise 1100
 zero --plant -0.001,0,1
+clean-buried --snapshots 4 --samples 1000000 --noise 5 --plant 5.1,-3.37,1 --plant -15,12,0.03 --plant 20,20,0.02 --seed 143 --clean
+clean-one-snapshot --antennas 8 --snapshots 1 --samples 1000000 --plant -11.4,15.9,4 --plant 20,-21,3 --plant -15,1.1,1 --seed 382 --clean --clean-limit 3 --threads 3 --data run --out run/map.png
+clean-limit --snapshots 4 --samples 1000000 --noise 5 --plant 30,-30,1 --plant -15,12,0.03 --seed 1 --clean --clean-limit 1
+clean-floor --snapshots 4 --samples 1000000 --noise 0 --plant 0,0,1 --plant -15,12,0.003 --seed 383 --clean
+clean-close --snapshots 4 --samples 1000000 --noise 5 --plant 1,0,1 --plant -1,0,0.7 --seed 726 --clean --threads 1
+clean-noise --snapshots 4 --samples 1000000 --noise 1000000 --seed 37 --clean
 END
