@@ -135,7 +135,12 @@ fn run(options: Options) {
 
   text = sections.join("\n")
   if options.out is some(file) {
-    io.save(file.path(), picture.draw(image, sources)) catch unsaved {
+    drawn = match cleaned {
+      some(map) => picture.draw_both(image, map, sources)
+      none => picture.draw(image, sources)
+    }
+
+    io.save(file.path(), drawn) catch unsaved {
       io.write_stdout(text) catch unprinted { Log.line("skymap: {unprinted}") }
       fail unsaved
     }

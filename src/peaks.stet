@@ -4,7 +4,7 @@ import ./sky { Source }
 import ./telescope { Position }
 
 // How many times the map's noise level a peak has to reach, to stand for a source.
-const least_signal_to_noise = 5.0
+pub const least_signal_to_noise = 5.0
 
 // `brightness` is that of its brightest pixel.
 pub data Peak { position: Position, brightness: F64 }

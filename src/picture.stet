@@ -1,6 +1,8 @@
 // Draws the map in color, with a ring around each place where a source was planted.
 import cpu/simd512
+import ./cleaning { CleanedMap }
 import ./imaging { Image, half_width }
+import ./peaks { least_signal_to_noise }
 import ./png { Color }
 import ./sky { Source }
 
@@ -26,8 +28,39 @@ const ring_arcminutes = 3.5
 const knee = 0.15
 const darkest = -0.04
 
+// This brightness is plain to see, since its shade is just over halfway up the ramp.
+const plain = 0.25
+
 pub fn draw(image: Image, sources: [Source]) -> List<u8> {
   png.encode(side(image), palette(), pixels(image, sources))
+}
+
+// The left half is what `draw` draws, and the right half is the cleaned map.
+pub fn draw_both(image: Image, cleaned: CleanedMap, sources: [Source]) -> List<u8> {
+  require cleaned.image.scale == image.scale
+
+  (left, right) = (pixels(image, sources), pixels(brightened(cleaned), sources))
+  var both = List<u8>()
+  for y in 0..side(image) {
+    both.extend(left.chunk(y, side(image)))
+    both.extend(right.chunk(y, side(image)))
+  }
+
+  png.encode(2 * side(image), palette(), both)
+}
+
+// Raises the faintest detection to `plain`, and all that's below it in proportion. Above it, a
+// power law leads up to 1. It never raises the noise as far, which would hide the detections.
+fn brightened(cleaned: CleanedMap) -> Image {
+  image = cleaned.image
+  lit = cleaned.detections.map(found => found.brightness).filter(brightness => brightness > 0.0)
+  faintest = max(lit.min() else 1.0, least_signal_to_noise * image.noise_level)
+  if faintest >= plain { return image }
+  power = plain.ln() / faintest.ln()
+  Image.filled_by(image.scale, image.noise_level * plain / faintest, (row, column) => {
+    pixel = image.at(row, column)
+    if pixel < faintest { pixel * plain / faintest } else { pixel.pow(power) }
+  })
 }
 
 fn side(image: Image) -> Size { zoom * (image.side() - 1) + 1 }

@@ -1,3 +1,4 @@
+import ./peaks { Peak }
 import ./telescope { Position }
 
 // The plain version, which works out each pixel by itself.
@@ -48,4 +49,32 @@ test "a brighter pixel never has a darker shade, and none looks like a ring" {
 test "the palette runs from the ramp's first color to its last, and then has the ring's" {
   colors = palette()
   expect colors[0] == ramp[0] and colors[254] == ramp[5] and colors[ring] == ring_color
+}
+
+// Returns the shades of a cleaned map's pixels that have these brightnesses.
+fn cleaned_shades(detections: [F64], noise_level: F64, brightnesses: [F64]) -> List<u8> {
+  image = brightened(CleanedMap {
+    image: Image.filled_by(1, noise_level, (_, column) => brightnesses[column % brightnesses.size]),
+    detections: detections.map(brightness => Peak { position: telescope.field_center, brightness }),
+    stop: :noise,
+  })
+
+  image.row(0)[..brightnesses.size].map(pixel => shade(pixel))
+}
+
+test "the faintest detection is at least halfway up the shades, on a dark sky" {
+  faintest = each(0.0001, 0.01, 0.24, 0.4)
+  shades =
+    cleaned_shades([1.0, faintest, 0.0], 1e-5, [-1.0, 0.0, faintest, 2.0 * faintest, 1.0, 1.5])
+  expect shades[..2] == [0, shade(0.0)]
+    and 127 < shades[2] < shades[3]
+    and shades[4..] == [254, 254]
+}
+
+test "a detection that's lost in the noise doesn't make the noise bright" {
+  expect cleaned_shades([1.0, 1e-9], 0.001, [0.001])[0] < 64
+}
+
+test "with no detections, the cleaned map is shaded as usual" {
+  expect cleaned_shades([], 0.21, [0.1, 0.5]) == [shade(0.1), shade(0.5)]
 }
