@@ -19,13 +19,8 @@ pub data Cleaning { detections: List<Detection>, leftover: Image, gain: F64, sto
 // It's scaled so that the brightest detection is 1. That one is first, and of ties the earlier.
 pub data CleanedMap { image: Image, detections: List<Peak>, stop: Stop }
 
-pub fn clean(
-  measured: Spectra,
-  scale: PixelsPerArcminute,
-  limit: Limit,
-  threads: Size,
-) -> Cleaning {
-  var detections = List<Detection>(), leftover = measured.map(scale, threads)
+pub fn clean(measured: Spectra, scale: PixelsPerArcminute, limit: Limit) -> Cleaning {
+  var detections = List<Detection>(), leftover = measured.map(scale)
   uncleaned = peaks.brightest_pixel(leftover).brightness
   loop {
     brightest = peaks.brightest_pixel(leftover)
@@ -40,7 +35,7 @@ pub fn clean(
     })
 
     detections = fitting.adjust(measured, detections)
-    leftover = fringes.subtracted(measured, detections).map(scale, threads)
+    leftover = fringes.subtracted(measured, detections).map(scale)
   }
 }
 

@@ -4,7 +4,7 @@ import ./ideal { plain_subtracted, point, spectra_of }
 const buried = [point(5.1, -3.37, 1.0), point(-15.0, 12.0, 0.03), point(20.0, 20.0, 0.01)]
 
 test "faint sources are found under a bright one's sidelobes" {
-  cleaned = clean(spectra_of(buried, antennas: 8, noise: 0.002), 2, 50, 1)
+  cleaned = clean(spectra_of(buried, antennas: 8, noise: 0.002), 2, 50)
   expect cleaned.stop == :noise and cleaned.detections.size == 3
   for i, source in buried {
     expect cleaned.detections[i].position.distance_to(source.position) < 0.05
@@ -20,7 +20,7 @@ test "the noise comes before the floor, and the floor before the limit" {
     (1000.0, 1, 0, Stop.noise),
   )
   sky = if noise == 0.0 { buried[..] + [point(0.0, 25.0, 0.004)] } else { copy buried[..] }
-  cleaned = clean(spectra_of(sky, antennas: 8, noise: noise), 2, limit, 1)
+  cleaned = clean(spectra_of(sky, antennas: 8, noise: noise), 2, limit)
   expect cleaned.stop == stop and cleaned.detections.size == count
 }
 
@@ -46,28 +46,24 @@ fn Trial.spectra(self) -> Spectra {
 
 test "the leftover, plus the map of each detection alone, is the uncleaned map" (trial: Trial) {
   measured = trial.spectra()
-  cleaned = clean(measured, 1, trial.limit, 1)
+  cleaned = clean(measured, 1, trial.limit)
   var sum = copy cleaned.leftover.pixels
   for detection in cleaned.detections {
-    alone = spectra_of([detection], trial.antennas + 1, trial.snapshots).map(1, 1)
+    alone = spectra_of([detection], trial.antennas + 1, trial.snapshots).map(1)
     for i, pixel in alone.pixels { sum[i] += pixel }
   }
 
-  for i, pixel in measured.map(1, 1).pixels {
-    expect sum[i].is_near(pixel, 1e-11 * measured.gain())
-  }
+  for i, pixel in measured.map(1).pixels { expect sum[i].is_near(pixel, 1e-11 * measured.gain()) }
 }
 
-test "cleaning keeps to its limit, gives a true reason, and is the same on any threads" (
-  trial: Trial,
-) {
+test "cleaning keeps to its limit, and gives a true reason" (trial: Trial) {
   measured = trial.spectra()
-  cleaned = clean(measured, 1, trial.limit, 1)
-  expect cleaned.detections.size <= trial.limit and cleaned == clean(measured, 1, trial.limit, 3)
+  cleaned = clean(measured, 1, trial.limit)
+  expect cleaned.detections.size <= trial.limit
   expect cleaned.restored(2.7).image.pixels.all(pixel => pixel.is_finite())
 
-  left = plain_subtracted(measured, cleaned.detections).map(1, 1).pixels
-  uncleaned = measured.map(1, 1).pixels.max() else panic("a map has pixels")
+  left = plain_subtracted(measured, cleaned.detections).map(1).pixels
+  uncleaned = measured.map(1).pixels.max() else panic("a map has pixels")
   is_noise = left.all(pixel => pixel < 5.0 * measured.noise_level)
   is_under_floor = left.all(pixel => pixel < 0.005 * uncleaned)
   expect match cleaned.stop {
@@ -101,8 +97,8 @@ test "the cleaned map is the leftover and a Gaussian for each detection, scaled 
 
 test "with no detections, the cleaned map is the uncleaned one" {
   measured = spectra_of([], noise: 1.0)
-  var uncleaned = measured.map(1, 1)
+  var uncleaned = measured.map(1)
   uncleaned.normalize()
-  expect clean(measured, 1, 50, 1).restored(2.7)
+  expect clean(measured, 1, 50).restored(2.7)
     == CleanedMap { image: uncleaned, detections: [], stop: :noise }
 }

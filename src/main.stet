@@ -124,7 +124,7 @@ fn run(options: Options) {
   resolution = plan.telescope.resolution()
   cleaned = observed.spectra.map(measured => {
     limit = options.clean_limit else default_clean_limit
-    cleaning.clean(measured, pixels_per_arcminute, limit, cores.count()).restored(resolution)
+    cleaning.clean(measured, pixels_per_arcminute, limit).restored(resolution)
   })
 
   sections.push(report.map(image))

@@ -237,7 +237,7 @@ test "spectra are kept only if the plan asks, and they make the same map" {
 
   kept = observed.spectra else panic("the plan keeps them")
   expect kept.measurements.size == 8 * 6
-  var again = kept.map(1, 2)
+  var again = kept.map(1)
   again.normalize()
   expect again.noise_level.is_near(usual.image.noise_level, 1e-12)
   for i, pixel in again.pixels { expect pixel.is_near(usual.image.pixels[i], 1e-12) }

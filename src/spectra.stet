@@ -1,7 +1,12 @@
 // All that an observation measured, for cleaning to work on. It holds nothing of what was planted.
 import math
+import parallel
 import ./imaging { Image, PixelsPerArcminute }
 import ./painting { Measurement, Painter }
+
+// The measurements are always painted in this many parts, so that they round alike on any number of
+// threads.
+const part_count = 16
 
 // The channels' `frequencies` are evenly spaced. There's a measurement for each pair in each
 // snapshot. `noise_level` is that of their map, before it's scaled.
@@ -9,14 +14,19 @@ pub data Spectra { frequencies: List<F64>, measurements: List<Measurement>, nois
   where frequencies.size >= 2
 
 // Returns the map, unscaled. It's the same on any number of threads.
-pub fn Spectra.map(self, scale: PixelsPerArcminute, threads: Size) -> Image {
+pub fn Spectra.map(self, scale: PixelsPerArcminute) -> Image {
   painter = Painter.new(scale, @frequencies)
-  var canvas = painter.blank_canvas()
-  canvas.variance = @noise_level * @noise_level
-  painter.paint(edit canvas, threads, @measurements.size, i => @measurements[i])
+  var canvases = parallel.filled_by(part_count, part => {
+    (first, end) =
+      (@measurements.size * part / part_count, @measurements.size * (part + 1) / part_count)
+    var canvas = painter.blank_canvas()
+    painter.paint(edit canvas, 1, end - first, i => @measurements[first + i])
+    canvas
+  })
 
+  canvases[0].variance = @noise_level * @noise_level
   var total = painter.blank_total(1.0 + @strength())
-  total.add(canvas)
+  for canvas in canvases { total.add(canvas) }
   painter.image(total)
 }
 

@@ -15,6 +15,16 @@ for threads in 1 2 3 64; do
     --threads $threads --out map$threads.png > many$threads
   cmp many1 many$threads
   cmp map1.png map$threads.png
+
+  # A fit to sources this close is touchy, and these are enough spectra for the threads to share.
+  close="--antennas 2 --samples 1000003 --snapshots 200 --lags 16 --noise 0 --threads $threads
+    --plant 28,28,1 --plant 28.1,28,1 --plant 28,28.3,1 --plant 27,27,0.5 --clean --clean-limit 5"
+  "$PROGRAM" $close --out clean$threads.png > clean$threads
+  cmp clean1 clean$threads
+  cmp clean1.png clean$threads.png
 done
+
+"$PROGRAM" $close --data close | cmp clean1 -
+grep -q '^The detections' clean1
 
 test -s data1/counts-002.csv
