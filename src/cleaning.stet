@@ -20,6 +20,20 @@ pub data Cleaning { detections: List<Detection>, leftover: Image, gain: F64, sto
 pub data CleanedMap { image: Image, detections: List<Peak>, stop: Stop }
 
 pub fn clean(measured: Spectra, scale: PixelsPerArcminute, limit: Limit) -> Cleaning {
+  // Each round makes one detection, and there are no more rounds than the limit.
+  claim fitting.adjust.calls.size == result.detections.size <= limit
+  claim result.has_true_reason(measured.map(scale), limit)
+
+  // The leftover is that of the very detections that it comes with.
+  claim identical(
+    result.leftover,
+    if result.detections.is_empty() {
+      measured.map(scale)
+    } else {
+      fringes.subtracted(measured, result.detections).map(scale)
+    },
+  )
+
   var detections = List<Detection>(), leftover = measured.map(scale)
   uncleaned = peaks.brightest_pixel(leftover).brightness
   loop {
@@ -36,6 +50,18 @@ pub fn clean(measured: Spectra, scale: PixelsPerArcminute, limit: Limit) -> Clea
 
     detections = fitting.adjust(measured, detections)
     leftover = fringes.subtracted(measured, detections).map(scale)
+  }
+}
+
+// Whether its reason is the first of the three that applies.
+spec fn Cleaning.has_true_reason(self, uncleaned: Image, limit: Int) -> Bool {
+  left = peaks.brightest_pixel(@leftover).brightness
+  is_noise = left < 5.0 * @leftover.noise_level
+  is_under_floor = left < 0.005 * peaks.brightest_pixel(uncleaned).brightness
+  match @stop {
+    :noise => is_noise
+    :floor => is_under_floor and not is_noise
+    :limit => @detections.size == limit and not is_under_floor and not is_noise
   }
 }
 

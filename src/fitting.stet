@@ -24,8 +24,16 @@ const least_fall = 1e-13
 const most_tries = 2000
 
 pub fn adjust(measured: Spectra, detections: [Detection]) -> List<Detection> {
+  claim result.size == detections.size
+
+  // The fit is never worse than it was.
+  claim not Misfit.of(measured, result).value > Misfit.of(measured, detections).value
+
   var best = copy detections, here = Misfit.of(measured, detections), damping = first_damping
   for _ in 0..most_tries {
+    invariant identical(here, Misfit.of(measured, best))
+    invariant not here.value > Misfit.of(measured, detections).value
+
     stiffness = damping * measured.gain()
     if newton.step(here, leeways(best, stiffness)) is some(changes) and is_short(changes) {
       if newton.expected_fall(here, changes).abs() <= least_fall * here.value { break }

@@ -29,6 +29,9 @@ pub fn find(image: Image, count: Size) -> List<Peak> {
 
 // It may be on the edge. Of pixels that tie, it's the first in reading order.
 pub fn brightest_pixel(image: Image) -> Peak {
+  claim any pixel in image.pixels { identical(pixel, result.brightness) }
+  claim every pixel in image.pixels { not pixel > result.brightness }
+
   var best: Size = 0
   for i, pixel in image.pixels {
     if pixel > image.pixels[best] { best = i }
