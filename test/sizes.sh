@@ -13,3 +13,14 @@ done <<END
 --sources 1 --antennas 2 --snapshots 1 --lags 20000 --samples 20501
 --sources 1 --antennas 2 --snapshots 1 --lags 16 --samples 20000000
 END
+
+# The same for cleaning, and then for as many detections as it makes unless it's told otherwise.
+while read -r count options; do
+  timeout 60 "$PROGRAM" $options --noise 0 --clean > report || { echo "exit code $?: $options"; exit 1; }
+  grep -q "^Cleaning made $count detection" report || { cat report; exit 1; }
+done <<END
+1 --sources 1 --antennas 150 --snapshots 1 --lags 16 --samples 517
+1 --sources 1 --antennas 2 --snapshots 3000 --lags 16 --samples 1551000
+1 --sources 1 --antennas 2 --snapshots 1 --lags 20000 --samples 20501
+50 --sources 60 --antennas 8 --snapshots 4 --lags 16 --samples 100000
+END
