@@ -39,6 +39,44 @@ Noise itself reaches 5 times its level somewhere in about one map of 200, but se
 That and `--out` are checked before observing. If the picture can't be saved after all, as on a full
 disk, you still get the report.
 
+## Cleaning
+
+A bright source's sidelobes bury its faint neighbors, however long you listen. `--clean` takes them
+away. Here the usual map shows only the first of four sources:
+
+    tmp/skymap --clean --samples 40000000 --out tmp/map.png \
+      --plant 5,-3,1 --plant -15,12,0.03 --plant 20,20,0.02 --plant -8,-20,0.01
+
+After the usual report come the reason that cleaning stopped, the cleaned map as text, and this:
+
+    The detections             What was planted
+       east   north  bright       east   north  bright   off by
+       5.00   -3.00   1.000       5.00   -3.00   1.000    0.00'
+     -14.99   12.01   0.031     -15.00   12.00   0.030    0.01'
+      19.98   20.07   0.022      20.00   20.00   0.020    0.07'
+      -8.05  -20.03   0.010      -8.00  -20.00   0.010    0.05'
+
+A *detection* is a point source that's fitted to the pairs' spectra, and the *leftover* is the map of
+what the detections don't explain. Each round adds a detection at the leftover's brightest pixel, and
+then adjusts all of the places and brightnesses to the nearest least-squares fit. Cleaning stops at
+the first of these that applies:
+
+1. `noise`: that pixel is under 5 times the noise level.
+2. `floor`: it's under 0.005 of the uncleaned map's brightest pixel.
+3. `limit`: there are already `--clean-limit N` detections, or 50.
+
+The *cleaned map* is the leftover, plus a round Gaussian for each detection that's as wide at half
+height as the resolution. The brightest detection is 1. The picture has the usual map on the left, and
+the cleaned one on the right, shaded so that its faintest detection is plain to see.
+
+- **Where the counts settle a fit, it's right to the digits printed.** That's the best fit to noisy
+  counts, so it can still differ from what was planted.
+- **Where they can't, as with one pair's stripes, you get one of many fits.** It's no worse than before
+  adjusting, but its places may mean little.
+- **Few lags or almost no noise can leave false detections.** A real source's spectra aren't quite
+  those of a detection, and cleaning takes the difference for more sources. To see that, try
+  `--clean --plant 29,-29,1 --noise 0 --lags 16 --antennas 4 --snapshots 2`.
+
 ## How it works
 
 | Step | In src/ | What it does |
@@ -48,10 +86,11 @@ disk, you still get the report.
 | Signs | signs.stet | Only the sign of each voltage is kept, 64 to a word. |
 | Counts | correlator.stet, correlator/ | XOR and population count give each pair's disagreements at each lag. Signs are counted as they arrive, a chunk at a time. |
 | Spectra | spectrum.stet | If d of n signs disagree, the voltages' correlation is sin(π/2 × (1 − 2d/n)). A Fourier transform turns lags into frequencies. |
-| Map | painting.stet, imaging.stet | Each pair paints stripes on the sky, which add up only where there's a source. This step is never told what was planted. Sidelobes aren't cleaned away. |
+| Map | painting.stet, imaging.stet | Each pair paints stripes on the sky, which add up only where there's a source. This step is never told what was planted. |
+| Cleaning | cleaning.stet, fitting.stet | With `--clean`, point sources are fitted to the spectra by Newton's method, and subtracted. This step isn't told what was planted either. |
 
-observation.stet runs those steps for each snapshot. The Earth stands still during a snapshot, and
-there's no atmosphere, interference or error in the instruments.
+observation.stet runs the steps before cleaning for each snapshot. The Earth stands still during a
+snapshot, and there's no atmosphere, interference or error in the instruments.
 
 ## How it's made fast
 
@@ -73,6 +112,11 @@ they take 3 and 6 times as long.
 |-|-|-|
 | `--samples 100000000 --noise 1000` | 1.0 s | 8.5 MB |
 | `--antennas 27 --samples 8000000 --snapshots 144 --lags 96 --sources 12` | 0.7 s | 13 MB |
+
+`--clean` keeps every pair's spectrum from every snapshot, and paints the whole map again for each
+detection. The default observation then takes 0.3 s and 22 MB. The 27 antennas take 7 s and 81 MB, or
+40 s if there are enough sources for 50 detections. Fitting takes over as the detections grow, so
+the default array needs 11 s for 100 of them, and a minute for 176.
 
 ## What's proved, and what's tested
 
@@ -98,10 +142,17 @@ Proved:
   `parallel.work_through` runs the snapshots, and no proof says that it finishes each one. So every
   such run checks that the finished snapshots' samples add up.
 - **A peak under 5 times the noise level is never matched with a source.** Working out that level,
-  finding the peaks and counting the matches in the report are only tested.
+  finding the peaks and counting the matches in the report are only tested. The same goes for a
+  detection.
+- **Cleaning makes no more rounds or detections than its limit, and its reason for stopping is the
+  first that's true** of the leftover that its final detections give. Subtracting them, painting the
+  leftover and printing the reason are only tested.
+- **Adjusting never makes a fit worse,** by the program's own measure of it, and never adds or drops a
+  detection. That the measure is the sum of squares, and that the fit gets to its least, are only
+  tested.
 
-Those proofs begin at the observation's plan. That the plan has the command line's numbers is only
-tested.
+Those proofs begin at the observation's plan and cleaning's limit. That these have the command line's
+numbers is only tested.
 
 Also proved, of the command itself:
 - **A run that's refused** for its `--data` or `--out` doesn't observe, save a snapshot or the
@@ -110,15 +161,17 @@ Also proved, of the command itself:
 - **Once there's a map, the command tries to print,** even if the picture can't be saved. That it
   prints the whole report is only tested.
 
-`stet prove` lists one assumption, which is that the reads in `Window.copy_to` that a claim repeats
-don't panic. The function makes the same reads itself, and is proved never to panic.
+`stet prove` lists one kind of assumption, which is that the code that a claim repeats returns. For
+the reads in `Window.copy_to`, the function makes the same reads itself, and is proved never to panic.
+The claims on cleaning and adjusting likewise repeat calls that those functions have made.
 
 Only tested:
 - **Counts, in the built program.** The proofs are about the source. test/recount.py recounts the
   program's own signs, which checks the real vector instructions.
 - **Threads.** What a thread's working memory held before, and which antennas share it, make no
   difference to the signs. Snapshots can finish in any order. test/threads.sh checks that the signs,
-  counts, report and picture are the same, byte for byte, with a limit of 1, 2, 3 or 64 threads.
+  counts, report and picture are the same, byte for byte, with a limit of 1, 2, 3 or 64 threads. It
+  checks a cleaned report and picture too.
 - **Signs** are compared with a plain version that works out every voltage. How near zero an estimate
   can be trusted is a matter of statistics, and not a strict bound: the margin is over 30 standard
   deviations of its rounding error.
@@ -132,10 +185,16 @@ Only tested:
 - **The map** can be made again from the counts and the geometry, without knowing what was planted.
 - **The noise level** is within 0.1% of a plain version's for the middle pixel, and within 5% of how
   widely all the pixels scatter in hundreds of maps of pure noise.
+- **Cleaning loses no light and invents none.** On generated skies, the leftover and a plain version's
+  map of each detection add up to the uncleaned map.
+- **Detections** stay on the map with a brightness of zero or more, and no nudge betters their fit.
+  test/refit.py fits the built program's again from its saved counts and the geometry, and gets the
+  digits that were printed. Planting more sources that change no sign changes no detection.
 - **Saving.** An earlier observation is never changed or added to, even by runs that start at once,
   so long as the disk has locks. That's tried on a simulated disk, and by test/saving.sh on a real one.
 - **Large runs.** test/sizes.sh gives a minute each to very many sources, antennas, snapshots, lags
-  and samples.
+  and samples, and to cleaning many antennas, snapshots, lags and detections. slow/cleaning.sh times
+  the cleaning of full-sized observations.
 - Everything else, including the geometry, the text and the PNG file.
 
 Indexes and integer arithmetic that the compiler can't prove safe are checked at run time.
