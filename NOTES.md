@@ -1,9 +1,9 @@
 # Notes
 
 ## Open questions about the spec
-- How plain should the picture make a detection that fitting takes under 5 times the noise level?
-  No shading can set it apart from the noise, so the shades are chosen as if it were at 5 times that
-  level. One whose brightness is zero has no light to show, and has no say in the shading.
+- With `--progress`, are "those finished so far" meant to be the observation's first snapshots? Threads
+  finish snapshots in no fixed order, so whichever happen to be done would give another table on each
+  run, against rule 2. So the row for 8 is always the map of the first 8, as it is on one thread.
 
 ## Rules that must always hold
 1. Every count is the one I'd get by comparing the samples singly, at any lag and any length, and
@@ -22,6 +22,9 @@
 11. Detections come from the counts and the geometry alone, never from what was planted or how many
     sources there are, and are the same on any number of threads.
 12. Cleaning always ends, within its limit, and the reason that it gives for stopping is true.
+13. The last row of `--progress` is for the report's own uncleaned map, and finds as many sources as
+    the report says for that map.
+14. Asking for progress changes nothing else in the report, the picture or the saved data.
 
 ## Other rules that a user would notice
 - An antenna's samples are for the whole observation, and are split among its short snapshots.
@@ -53,7 +56,14 @@
   report ends with the line that says why cleaning stopped.
 - The report lists every detection, even one of brightness zero, brightest first, and of ties the
   earlier. They're matched with sources and labeled as peaks are.
+- If fitting takes a detection under 5 times the noise level, the picture's shades are chosen as if
+  it were at 5 times that level. One whose brightness is zero has no say in the shading.
 - `--clean-limit` under 1, or without `--clean`, is a mistake on the command line.
+- `--progress N` has one row for each multiple of N below the number of snapshots, and one for them
+  all. A row has its own map's noise level and found sources, and that map is never cleaned.
+- The table of progress and a blank line come just before the map, in the report that's printed at
+  the end. Its numbers have no commas, and a column widens if one needs the room.
+- `--progress` under 1 is a mistake on the command line.
 - A number in the report that prints as zero has no minus sign.
 - `--data` writes signs-NNN.txt, with a line of + and - for each antenna, and counts-NNN.csv, for each
   snapshot. Before observing, it refuses a folder that directly holds anything with such a name, of
