@@ -58,7 +58,12 @@ pub type Canvas { rows: List<List<Tile>>, pub variance: F64 = 0.0 }
 
 // A sum of canvases. It's exact, so that the order in which canvases are added can't matter. Pixels
 // are whole numbers, `units` to a brightness of 1.
-pub type Total { tiles: List<[[Int; 8]; 8]>, units: F64, variance: ExactSum = ExactSum.new() }
+pub type Total {
+  tiles: List<[[Int; 8]; 8]>,
+  units: F64,
+  variance: ExactSum = ExactSum.new(),
+  pub readonly canvases: Size = 0,
+}
 
 // What one pair measured in one snapshot, with a visibility for each channel.
 pub data Measurement { baseline: SkyVector, visibilities: List<Complex> }
@@ -130,6 +135,7 @@ pub simd fn Total.add(edit self, canvas: Canvas) {
   require canvas.rows.size * canvas.rows.size == @tiles.size
 
   simd512.enable()
+  @canvases += 1
   @variance.add(canvas.variance)
   units = @units
   for y, row in canvas.rows {
@@ -142,6 +148,19 @@ pub simd fn Total.add(edit self, canvas: Canvas) {
 
         for k in 0..8 { tile[part][k] += whole[k] }
       }
+    }
+  }
+}
+
+// Has the same effect as adding each of the other's canvases.
+pub fn Total.merge(edit self, other: Total) {
+  require other.tiles.size == @tiles.size, other.units == @units
+
+  @canvases += other.canvases
+  @variance.merge(other.variance)
+  for i, edit tile in @tiles {
+    for part, vector in other.tiles[i] {
+      for k in 0..8 { tile[part][k] += vector[k] }
     }
   }
 }

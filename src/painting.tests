@@ -124,3 +124,23 @@ test "the map is the same in any number of bands" {
   expect painted(1, frequencies, measurements, each(2, 4, 64)).pixels
     == painted(1, frequencies, measurements).pixels
 }
+
+test "merging two totals gives exactly the total of all their canvases" (
+  is_later: [Bool; 5],
+  seed: u64,
+) {
+  painter = Painter.new(1, frequencies)
+  var whole = painter.blank_total(15.0), rng = random.new(seed)
+  var earlier = painter.blank_total(15.0), later = painter.blank_total(15.0)
+  for goes_later in is_later {
+    measurement = any_measurement(Vec3 { x: 300.0 * rng.float(), y: 99.0, z: 7.0 }, edit rng)
+    var canvas = painter.blank_canvas()
+    painter.paint(edit canvas, 1, 1, _ => measurement)
+    canvas.variance = rng.float()
+    whole.add(canvas)
+    if goes_later { later.add(canvas) } else { earlier.add(canvas) }
+  }
+
+  earlier.merge(later)
+  expect earlier.canvases == 5 and painter.image(earlier) == painter.image(whole)
+}
