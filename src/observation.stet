@@ -1,11 +1,12 @@
 // Runs a whole observation: for each snapshot it listens, correlates and adds to the map.
-part observation/agenda, observation/proofs
+part observation/agenda, observation/progress, observation/proofs
 
 import parallel
 import random
 import ./correlator { Comparison, Correlator, Count, Lags, Tally }
 import ./imaging { Image, PixelsPerArcminute }
 import ./painting { Canvas, Measurement, Painter, Total }
+import ./peaks
 import ./receivers { Listener, Noise }
 import ./signs { Signs, Stream, word_bits }
 import ./sky { Source }
@@ -22,7 +23,8 @@ pub type ThreadCount = Size where it >= 1
 pub type LagCount = Int where it >= 16
 
 // `samples` is for each antenna, over all of the snapshots. Keeping the spectra takes memory for
-// each pair in each snapshot.
+// each pair in each snapshot. `progress_every` is how many snapshots to add between rows of
+// progress.
 pub data Plan {
   telescope: Telescope,
   samples: Size,
@@ -31,10 +33,12 @@ pub data Plan {
   noise: Noise,
   seed: u64,
   keeps_spectra: Bool = false,
+  progress_every: SnapshotCount? = none,
 } where is_long_enough(samples, snapshots, lags)
 
-// The map is scaled so that its brightest pixel is 1. There are spectra if the plan keeps them.
-pub data Observation { image: Image, spectra: Spectra? }
+// The map is scaled so that its brightest pixel is 1. There are spectra and rows of progress if the
+// plan asks for them.
+pub data Observation { image: Image, spectra: Spectra?, progress: List<ProgressRow>? }
 
 // A snapshot is so short that the Earth is taken to stand still during it. `hours` is the time
 // since the field was at its highest.
@@ -55,7 +59,7 @@ data Job { index: Size, seed: u64, threads: ThreadCount }
 data Outcome { snapshot: Snapshot, canvas: Canvas, samples: Size, measurements: List<Measurement>? }
 
 // What the finished snapshots add up to. `kept` has their measurements, beside each one's index.
-type Results { total: Total, kept: List<(Size, List<Measurement>)> = [] }
+type Results { progress: Progress, kept: List<(Size, List<Measurement>)> = [] }
 
 // Whether it has every two antennas exactly once, and each count is what comparing their signs
 // singly would find.
@@ -108,7 +112,7 @@ pub fn observe<E>(
     invariant identical(seeds, seeds_after(plan.seed, index))
 
     outcome = observer.take_snapshot(Job { index, seed: seeds.next(), threads }, :everything)
-    results.add(outcome)
+    results.add(observer, outcome)
     inspect(outcome.snapshot)
   }
 
@@ -140,7 +144,7 @@ pub fn survey(
 
       observer.take_snapshot(job, :glimpse)
     },
-    finish: (edit agenda, take outcome) => agenda.finish(outcome),
+    finish: (edit agenda, take outcome) => agenda.finish(observer, outcome),
   )
 
   // A proof can't see that `work_through` finishes each job that it takes.
@@ -317,12 +321,16 @@ spec fn streams_of(listener: Listener, samples: Int) -> [Stream] {
 }
 
 fn Observer.blank_results(self) -> Results {
-  measurements = F64(@plan.snapshots) * F64(@plan.telescope.pairs().size)
-  Results { total: @painter.blank_total(measurements * @spectrometer.most_strength()) }
+  Results { progress: Progress.new(@plan, @blank_total()) }
 }
 
-fn Results.add(edit self, outcome: Outcome) {
-  @total.add(outcome.canvas)
+fn Observer.blank_total(self) -> Total {
+  measurements = F64(@plan.snapshots) * F64(@plan.telescope.pairs().size)
+  @painter.blank_total(measurements * @spectrometer.most_strength())
+}
+
+fn Results.add(edit self, observer: Observer, outcome: Outcome) {
+  @progress.add(observer, outcome.snapshot.index, outcome.canvas)
   if outcome.measurements is some(measured) { @kept.push((outcome.snapshot.index, measured)) }
 }
 
@@ -335,7 +343,8 @@ fn Results.into_measurements(take self) -> List<Measurement> {
 }
 
 fn Observer.finish(self, take results: Results) -> Observation {
-  var image = @painter.image(results.total), kept: Spectra? = none
+  earlier_rows = results.progress.rows
+  var image = @painter.image(results.progress.total), kept: Spectra? = none
   if @plan.keeps_spectra {
     kept = Spectra {
       frequencies: @spectrometer.frequencies,
@@ -345,7 +354,8 @@ fn Observer.finish(self, take results: Results) -> Observation {
   }
 
   image.normalize()
-  Observation { image, spectra: kept }
+  progress = @plan.progress_every.map(_ => earlier_rows + [@progress_row(@plan.snapshots, image)])
+  Observation { image, spectra: kept, progress }
 }
 
 fn Plan.samples_in(self, snapshot: Int) -> Int { share(@samples, @snapshots, snapshot) }

@@ -1,5 +1,4 @@
 import math { tau }
-import ./peaks
 import ./telescope { Position }
 
 fn source_at(east: F64, north: F64, brightness: F64) -> Source {
@@ -50,6 +49,10 @@ fn map_from_counts(plan: Plan, snapshots: [Snapshot]) -> Image {
   painter = Painter.new(1, spectrometer.frequencies)
   var canvas = painter.blank_canvas(), total = painter.blank_total(1e6)
   for snapshot in snapshots {
+    for counted in snapshot.pairs {
+      canvas.variance += spectrometer.chance_variance(counted.counts)
+    }
+
     places = plan.telescope.places(snapshot.hours)
     painter.paint(edit canvas, 1, snapshot.pairs.size, i => {
       counted = snapshot.pairs[i]
@@ -200,10 +203,13 @@ test "a survey has an observation's map, and the start of its first snapshot, on
     == snapshots[0].streams.map(stream => stream.spell(64))
 }
 
+type Interval = Int where 1 <= it <= 11
+
 // Tests run one job at a time, so this plays the part of four threads.
-test "snapshots that finish in any order make the same map and spectra" (
+test "snapshots that finish in any order make the same map, spectra and rows" (
   seed: u64,
   keeps_spectra: Bool,
+  progress_every: Interval?,
 ) {
   plan = Plan {
     ..small_plan(1.0, 8, antennas: 2),
@@ -211,6 +217,7 @@ test "snapshots that finish in any order make the same map and spectra" (
     snapshots: 10,
     lags: 16,
     keeps_spectra,
+    progress_every: progress_every.map(snapshots => snapshots),
   }
 
   observer = Observer.new(plan, [], 1)
@@ -219,7 +226,8 @@ test "snapshots that finish in any order make the same map and spectra" (
   loop {
     while running.size < 4 and agenda.next(4) is some(job) { running.push(job) }
     if running.is_empty() { break }
-    agenda.finish(observer.take_snapshot(running.remove(rng.below(running.size)), :glimpse))
+    job = running.remove(rng.below(running.size))
+    agenda.finish(observer, observer.take_snapshot(job, :glimpse))
   }
 
   expect agenda.started == 10 and agenda.samples_taken == plan.samples and agenda.first?.index == 0
@@ -243,6 +251,42 @@ test "spectra are kept only if the plan asks, and they make the same map" {
   for i, pixel in again.pixels { expect pixel.is_near(usual.image.pixels[i], 1e-12) }
 }
 
+// The plain version, which makes each row's map afresh from the counts.
+fn plain_rows(plan: Plan, sources: [Source], interval: Int) -> List<ProgressRow> {
+  var snapshots = List<Snapshot>(), rows = List<ProgressRow>()
+  _ = observe(plan, sources, 1, 1, snapshot => snapshots.push(snapshot))
+  for finished in 1..=plan.snapshots {
+    if finished % interval != 0 and finished != plan.snapshots { continue }
+    image = map_from_counts(plan, snapshots[..finished])
+    listed = peaks.find(image, sources.size + 1)
+    matches = peaks.identify(listed, sources, plan.telescope.resolution(), image.noise_level)
+    found = matches.count(each => each is not none)
+    rows.push(ProgressRow { snapshots: finished, noise_level: image.noise_level, found })
+  }
+
+  rows
+}
+
+test "each row is for the map of the first snapshots, and asking for rows changes nothing else" {
+  sources = [source_at(5.0, 9.0, 1.0), source_at(-20.0, 3.0, 0.6)]
+  plan = Plan { ..small_plan(15.0, 3, antennas: 5), snapshots: 6, keeps_spectra: true }
+  interval = each(1, 2, 4, 5, 6, 7, Int.max_value())
+  asking = Plan { ..plan, progress_every: interval }
+  (observed, _) = survey(asking, sources, 1, 4)
+  expect observed == observe(asking, sources, 1, 2, _ => {})
+  expect (Observation { ..observed, progress: none }) == survey(plan, sources, 1, 4).0
+
+  rows = observed.progress else panic("the plan asks for them")
+  expected = plain_rows(plan, sources, interval)
+  expect rows.map(row => (row.snapshots, row.found))
+    == expected.map(row => (row.snapshots, row.found))
+  for i, row in rows {
+    expect row.noise_level.is_near(expected[i].noise_level, 1e-9)
+  }
+
+  if interval == 1 { expect rows[0].found < rows[5].found }
+}
+
 type Enough {}
 
 test "a trillion snapshots begin at once, with no memory set aside for each" {
@@ -250,6 +294,7 @@ test "a trillion snapshots begin at once, with no memory set aside for each" {
     ..small_plan(1.0, 6, antennas: 2),
     samples: 1000 * 1_000_000_000_000,
     snapshots: 1_000_000_000_000,
+    progress_every: each(none, 1),
   }
 
   expect observe(plan, [], 1, 1, snapshot => if snapshot.index == 1 {

@@ -27,6 +27,15 @@ pub fn find(image: Image, count: Size) -> List<Peak> {
   found
 }
 
+// Returns one more peak than there are sources, to show how high the noise and sidelobes reach.
+pub fn listed(image: Image, sources: [Source]) -> List<Peak> { find(image, sources.size + 1) }
+
+// Returns how many of the sources the listed peaks stand for.
+pub fn count_found(image: Image, sources: [Source], resolution: F64) -> Size {
+  matches = identify(listed(image, sources), sources, resolution, image.noise_level)
+  matches.count(each => each is not none)
+}
+
 // It may be on the edge. Of pixels that tie, it's the first in reading order.
 pub fn brightest_pixel(image: Image) -> Peak {
   claim any pixel in image.pixels { identical(pixel, result.brightness) }

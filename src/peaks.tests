@@ -46,6 +46,21 @@ test "a peak stands for a source from exactly five times the noise level" {
   expect identify([peak_at(0.0, 0.625), peak_at(20.0, 0.624999)], sources, 2.0, 0.125) == [0, none]
 }
 
+test "a source is found only by a listed peak that stands above the noise" {
+  spots = [0.0, 10.0, 20.0, 30.0].map(east => source_at(east, 0.0, 1.0 - east / 40.0))
+  (noise_level, planted, found) = each(
+    (0.0, "0 30", 1),
+    (0.0, "0 10 30", 3),
+    (0.1, "0 10 30", 2),
+    (0.3, "0 10 30", 0),
+    (0.0, "", 0),
+  )
+  sky = blurred(spots)
+  image = Image.filled_by(1, noise_level, (row, column) => sky.at(row, column))
+  sources = spots.filter(spot => planted.words().has("{spot.position.east}"))
+  expect count_found(image, sources, 2.0) == found
+}
+
 test "of the brightest pixels, the first in reading order is taken, even on the edge" {
   tied = [(-32.0, 5.0), (9.0, 4.0), (32.0, -32.0)]
   image = Image.drawn_by(2, at => if tied.has((at.east, at.north)) { -1.0 } else { -2.0 })

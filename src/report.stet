@@ -122,9 +122,8 @@ fn brightest_in_cell(image: Image, down: Int, across: Int) -> F64 {
   brightest
 }
 
-// Lists one more peak than there are sources, to show how high the noise and sidelobes reach.
 pub fn findings(image: Image, sources: [Source], resolution: F64) -> Text {
-  comparison(:peaks, peaks.find(image, sources.size + 1), sources, resolution, image.noise_level)
+  comparison(:peaks, peaks.listed(image, sources), sources, resolution, image.noise_level)
 }
 
 pub fn after_cleaning(cleaned: CleanedMap, sources: [Source], resolution: F64) -> Text {

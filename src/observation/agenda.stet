@@ -56,8 +56,8 @@ fn Agenda.next(edit self, threads: ThreadCount) -> Job? {
   job
 }
 
-fn Agenda.finish(edit self, take outcome: Outcome) {
-  @results.add(outcome)
+fn Agenda.finish(edit self, observer: Observer, take outcome: Outcome) {
+  @results.add(observer, outcome)
   @samples_taken += outcome.samples
   if outcome.snapshot.index == 0 { @first = outcome.snapshot }
 }
