@@ -234,6 +234,30 @@ test "snapshots that finish in any order make the same map, spectra and rows" (
   expect observer.finish(agenda.results) == survey(plan, [], 1, 1).0
 }
 
+fn Agenda.finish_all_ready(edit self, observer: Observer) {
+  while @next(4) is some(job) { @finish(observer, observer.take_snapshot(job, :glimpse)) }
+}
+
+test "few batches wait behind a snapshot that's slow, and the rest follow once it finishes" {
+  (progress_every, started) = each((some(1), 5), (some(3), 13), (some(20), 30), (none, 30))
+  plan = Plan {
+    ..small_plan(1.0, 8, antennas: 2),
+    samples: 30 * 600,
+    snapshots: 30,
+    progress_every,
+  }
+
+  observer = Observer.new(plan, [], 1)
+  var agenda = Agenda.new(plan, observer.blank_results())
+  slow = agenda.next(4) else panic("there's a first snapshot")
+  agenda.finish_all_ready(observer)
+  expect agenda.started == started and agenda.results.progress.rows.is_empty()
+
+  agenda.finish(observer, observer.take_snapshot(slow, :glimpse))
+  agenda.finish_all_ready(observer)
+  expect observer.finish(agenda.results) == survey(plan, [], 1, 1).0
+}
+
 test "spectra are kept only if the plan asks, and they make the same map" {
   (plan, sources) = (small_plan(1.0, 7, antennas: 4), [source_at(5.0, 9.0, 1.0)])
   (usual, _) = survey(plan, sources, 1, 2)

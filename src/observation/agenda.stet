@@ -43,12 +43,14 @@ fn Agenda.new(plan: Plan, take results: Results) -> Agenda {
   }
 }
 
-// If the last round has fewer snapshots than there are threads, the threads share them.
+// If the last round has fewer snapshots than there are threads, the threads share them. There's no
+// job for now if progress is backed up behind one that's still running.
 fn Agenda.next(edit self, threads: ThreadCount) -> Job? {
-  claim (result is none) == (old @jobs.size == @snapshots)
+  claim (result is none)
+    == (old @jobs.size == @snapshots or @results.progress.is_backed_up(threads))
   claim @jobs == if result is some(job) { old @jobs + [job] } else { old @jobs }
 
-  if @started >= @snapshots { return none }
+  if @started >= @snapshots or @results.progress.is_backed_up(threads) { return none }
   in_round = min(@snapshots - @started.round_down(threads), threads)
   job = Job { index: @started, seed: @seeds.next(), threads: threads.ceil_div(in_round) }
   @started += 1
@@ -62,7 +64,7 @@ fn Agenda.finish(edit self, observer: Observer, take outcome: Outcome) {
   if outcome.snapshot.index == 0 { @first = outcome.snapshot }
 }
 
-// Once there's no next job, those that were handed out have every sample that was asked for.
+// Once all of the jobs have been handed out, they have every sample that was asked for.
 pub proof fn jobs_take_every_sample(plan: Plan, agenda: Agenda) {
   require agenda.jobs.size == plan.snapshots
   claim agenda.jobs.sum(job => plan.samples_in(job.index)) == plan.samples

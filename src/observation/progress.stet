@@ -42,6 +42,10 @@ fn Progress.add(edit self, observer: Observer, index: Size, canvas: Canvas) {
   }
 }
 
+// Each batch that waits takes as much memory as a map, so they mustn't pile up behind a slow
+// thread.
+fn Progress.is_backed_up(self, threads: ThreadCount) -> Bool { @ahead.size >= threads }
+
 fn Observer.progress_row(self, snapshots: Size, image: Image) -> ProgressRow {
   found = peaks.count_found(image, @sources, @plan.telescope.resolution())
   ProgressRow { snapshots, noise_level: image.noise_level, found }
