@@ -29,6 +29,7 @@ data Options {
   sources: Size?,                 // how many sources to invent, in place of 5
   plant: List<Source>,            // plant your own source, at offsets from -30 to 30 arcminutes
   seed: u64 = 1,                  // chooses the sky and the noise
+  progress: SnapshotCount?,       // show the map's noise and found sources after every N snapshots
   clean: Bool,                    // clean the sidelobes away, to show the faint sources
   clean_limit: cleaning.Limit?,   // with --clean, the most detections to make, in place of 50
   threads: ThreadCount?,          // use at most this many threads
@@ -60,6 +61,7 @@ fn Options.plan(self) -> Plan {
     noise: @noise,
     seed: @seed,
     keeps_spectra: @clean,
+    progress_every: @progress,
   }
 }
 
@@ -127,6 +129,7 @@ fn run(options: Options) {
     cleaning.clean(measured, pixels_per_arcminute, limit).restored(resolution)
   })
 
+  if observed.progress is some(rows) { sections.push(report.progress(rows)) }
   sections.push(report.map(image))
   sections.push(report.findings(image, sources, resolution))
   if cleaned is some(map) {

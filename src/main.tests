@@ -81,6 +81,43 @@ fn detections_in(output: Str) -> List<Text> {
   rows.lines().map(row => "{row.first_bytes(23)}").filter(row => row.count(".") == 3)
 }
 
+// Returns the rows of a report's table of progress, and the report without that section.
+fn cut_progress(output: Str) -> (List<Str>, Text) {
+  heading = "The map emerges as the snapshots add up.\n\n  snapshots  noise level  found\n"
+  (before, some(rest)) = output.cut_text(heading) else panic("there's a table")
+  map = "All of the pairs together make a map"
+  (rows, some(after)) = rest.cut_text("\n\n{map}") else panic("the map comes next")
+  (rows.lines(), "{before}{map}{after}")
+}
+
+test "--progress has a row for every N snapshots, and the last finds what the report does"
+    with scenarios {
+  with_tool(() => {
+    (interval, snapshots) =
+      each(("1", "1 2 3 4"), ("2", "2 4"), ("3", "3 4"), ("4", "4"), ("9223372036854775807", "4"))
+    sky = each("--sources 0", "--noise 1e12 --sources 60", "--noise 1 --sources 6")
+    (rows, rest) = cut_progress(run_command("{small} {sky} --progress {interval}").stdout)
+    cells = rows.map(row => row.words().list())
+    expect cells.map(row => row[0]).join(" ") == snapshots
+    expect rest.contains("\nFound {cells[cells.size - 1][2]} of ")
+  })
+}
+
+test "--progress changes nothing else in the report, the picture or the saved data" with scenarios {
+  with_tool(() => {
+    options = "{small} --noise 1 --sources 1 {each("", "--clean", "--data run --out run/map.png")}"
+    usual = run_command(options).stdout
+    saved = all_files()
+    for path, _ in saved {
+      main_host().edit_disk((edit disk) => { _ = disk.files.swap_remove(path) })
+    }
+
+    (rows, rest) = cut_progress(run_command("{options} --progress 3").stdout)
+    expect rest == usual and all_files() == saved
+    expect rows == cut_progress(run_command("{small} --noise 1 --sources 1 --progress 3").stdout).0
+  })
+}
+
 test "--data saves every snapshot's signs and counts" with scenarios {
   with_tool(() => {
     expect run_command("{small} --sources 1 --data saved").exit_code == 0
@@ -193,8 +230,9 @@ test "a picture that has no place is refused before observing, and no file chang
     file_details.make_symlink("mine", "link")
     file_details.make_symlink("old/signs-000.txt", "signs")
     (bad, before) = (each(BadPicture.all), all_files())
-    expect run_command("{tiny} --out {bad.path} {each("", "--data run", "--clean")}")
-      == CommandResult { exit_code: 1, stderr: "skymap: \"{bad.path}\": {bad.reason}\n" }
+    expect run_command(
+      "{tiny} --out {bad.path} {each("", "--data run", "--clean", "--progress 1")}"
+    ) == CommandResult { exit_code: 1, stderr: "skymap: \"{bad.path}\": {bad.reason}\n" }
     expect all_files() == before
   })
 }
@@ -203,7 +241,7 @@ test "a picture that doesn't fit on the disk costs neither the report nor the ol
     with scenarios {
   with_tool(() => {
     write_file("map.png", "an older picture")
-    options = "{tiny} {each("", "--noise 0 --clean")}"
+    options = "{tiny} {each("", "--noise 0 --clean", "--progress 1")}"
     (before, stdout) = (all_files(), run_command(options).stdout)
     main_host().edit_disk((edit disk) => { disk.free_bytes = 100 })
     expect run_command("{options} --out map.png")
@@ -233,6 +271,7 @@ table Mistake    | arguments: Str                          | message: Str {
   silence        | "--sources 0 --noise 0"                 | "with no sources and no noise, there's nothing to hear"
   outside_field  | "--plant 31,0,1"                        | bad_source
   no_detections  | "--clean --clean-limit 0"               | "--clean-limit must be at least 1"
+  no_progress    | "--progress 0"                          | "--progress must be at least 1"
   only_a_limit   | "--clean-limit 3"                       | "--clean-limit needs --clean"
 }
 

@@ -1,7 +1,7 @@
 // The text that the command prints.
 import ./cleaning { CleanedMap }
 import ./imaging { Image, half_width }
-import ./observation { Plan, Snapshot }
+import ./observation { Plan, ProgressRow, Snapshot }
 import ./peaks { Peak }
 import ./sky { Source }
 import ./spectrum
@@ -76,6 +76,19 @@ fn aligned(heading: Str, cells: [Text], usual_width: Size) -> Column {
 fn bar(value: F64) -> Text {
   marks = "#".repeat((value.abs() * F64(longest_bar)).round().to_int_clamped(0, longest_bar))
   if value < 0.0 { "{marks.pad_start(longest_bar)}|" } else { "{" ".repeat(longest_bar)}|{marks}" }
+}
+
+pub fn progress(rows: [ProgressRow]) -> Text {
+  snapshots = aligned("snapshots", rows.map(row => "{row.snapshots}"), 11)
+  noise = aligned("noise level", rows.map(row => decimal(row.noise_level, 4)), 13)
+  found = aligned("found", rows.map(row => "{row.found}"), 7)
+  var text = "The map emerges as the snapshots add up.\n\n"
+  text.add("{snapshots.heading}{noise.heading}{found.heading}\n")
+  for i in 0..rows.size {
+    text.add("{snapshots.cells[i]}{noise.cells[i]}{found.cells[i]}\n")
+  }
+
+  text
 }
 
 pub fn map(image: Image) -> Text {

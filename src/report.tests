@@ -84,6 +84,27 @@ test "lags and counts of any size can be read under their headings" (
   }
 }
 
+test "progress is right-aligned under its headings, without commas" {
+  rows = [
+    ProgressRow { snapshots: 4, noise_level: 0.12014, found: 1 },
+    ProgressRow { snapshots: 1200, noise_level: 0.00996, found: 1000 },
+  ]
+  expect progress(rows) == """
+    The map emerges as the snapshots add up.
+
+      snapshots  noise level  found
+              4       0.1201      1
+           1200       0.0100   1000
+
+    """
+}
+
+test "a column of progress widens for a number that needs the room" {
+  row = ProgressRow { snapshots: 100_000_000_000, noise_level: 12345678.9, found: 1_000_000 }
+  expect progress([row]).lines()[2..]
+    == ["    snapshots   noise level   found", " 100000000000 12345678.9000 1000000"]
+}
+
 test "a spot is drawn beside its own ticks" {
   lines = map(spot_at(20.0, -10.0)).lines().map(line => "{line}")
   drawn = lines[3..].filter(line => line.contains("@"))

@@ -15,4 +15,10 @@ clean-limit --snapshots 4 --samples 1000000 --noise 5 --plant 30,-30,1 --plant -
 clean-floor --snapshots 4 --samples 1000000 --noise 0 --plant 0,0,1 --plant -15,12,0.003 --seed 383 --clean
 clean-close --snapshots 4 --samples 1000000 --noise 5 --plant 1,0,1 --plant -1,0,0.7 --seed 726 --clean --threads 1
 clean-noise --snapshots 4 --samples 1000000 --noise 1000000 --seed 37 --clean
+progress-rising --antennas 6 --snapshots 16 --samples 1000000 --noise 150 --plant 5,-3,1 --plant -15,12,0.6 --plant 20,20,0.35 --seed 7 --threads 1 --progress 4
+progress-falling --antennas 6 --snapshots 10 --samples 500003 --plant -11.4,15.9,1 --plant 20,-21,0.5 --plant -15,1.1,0.2 --seed 4 --data saved --out saved/map.png --progress 4
+progress-every --antennas 8 --snapshots 3 --samples 300000 --lags 17 --noise 100 --plant 10,10,1 --plant -20,5,0.5 --seed 3 --threads 1 --progress 1
+progress-only-last --antennas 8 --snapshots 4 --samples 400000 --plant 0,0,2 --plant 25,-25,1 --seed 2 --progress 100
+progress-clean --antennas 6 --snapshots 6 --samples 1200000 --noise 5 --plant 5.1,-3.37,1 --plant -15,12,0.03 --seed 1 --threads 1 --clean --progress 3
+progress-many --antennas 2 --snapshots 1200 --samples 1200000 --lags 16 --noise 5 --plant 5,-3,1 --seed 2 --threads 1 --progress 1000
 END
