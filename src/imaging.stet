@@ -29,13 +29,16 @@ pub fn Image.drawn_by(
   )
 }
 
-// `brightness` takes a row and a column.
+// `brightness` takes a row and a column. If there's a `spare` image, its memory is used again.
 pub fn Image.filled_by(
   scale: PixelsPerArcminute,
   noise_level: F64,
+  take spare: Image? = none,
   brightness: fn(Size, Size) -> F64,
 ) -> Image {
   var image = Image { scale, noise_level, pixels: [] }
+  if take spare is some(older) { image.pixels = take older.pixels }
+  image.pixels.clear()
   image.pixels.reserve(image.side() * image.side())
   for row in 0..image.side() {
     for column in 0..image.side() { image.pixels.push(brightness(row, column)) }

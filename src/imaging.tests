@@ -21,3 +21,9 @@ test "the noise level is scaled as the map is" {
   image.normalize()
   expect image.noise_level == 0.125
 }
+
+test "nothing shows of a spare image whose memory is used again" {
+  spare = Image.drawn_by(each(1, 2, 3), noise_level: 9.0, _ => 7.0)
+  expect Image.filled_by(2, 0.5, spare, (row, column) => F64(row - column))
+    == Image.filled_by(2, 0.5, (row, column) => F64(row - column))
+}

@@ -152,8 +152,8 @@ pub simd fn Total.add(edit self, canvas: Canvas) {
   }
 }
 
-// Has the same effect as adding each of the other's canvases.
-pub fn Total.merge(edit self, other: Total) {
+// Has the same effect as adding each of the other's canvases, and leaves the other blank.
+pub fn Total.absorb(edit self, edit other: Total) {
   require other.tiles.size == @tiles.size, other.units == @units
 
   @canvases += other.canvases
@@ -163,6 +163,9 @@ pub fn Total.merge(edit self, other: Total) {
       for k in 0..8 { tile[part][k] += vector[k] }
     }
   }
+
+  other.tiles.fill([[0; 8]; 8])
+  (other.variance, other.canvases) = (ExactSum.new(), 0)
 }
 
 // Paints what `measure` returns for each pair. Up to `threads` threads each take a band of the
@@ -193,9 +196,9 @@ pub fn Painter.paint(
   })
 }
 
-pub fn Painter.image(self, total: Total) -> Image {
+pub fn Painter.image(self, total: Total, take spare: Image? = none) -> Image {
   middle = half_width * @scale
-  Image.filled_by(@scale, total.variance.value().sqrt(), (row, column) => {
+  Image.filled_by(@scale, total.variance.value().sqrt(), spare, (row, column) => {
     (x, y) = ((column - middle).abs(), (row - middle).abs())
     part = 4 * Int(row > middle) + 2 * Int(column > middle) + y % tile_side / 2
     tile = total.tiles[y / tile_side * @side + x / tile_side]

@@ -125,7 +125,7 @@ test "the map is the same in any number of bands" {
     == painted(1, frequencies, measurements).pixels
 }
 
-test "merging two totals gives exactly the total of all their canvases" (
+test "a total that absorbs another is exactly the total of all their canvases" (
   is_later: [Bool; 5],
   seed: u64,
 ) {
@@ -141,6 +141,7 @@ test "merging two totals gives exactly the total of all their canvases" (
     if goes_later { later.add(canvas) } else { earlier.add(canvas) }
   }
 
-  earlier.merge(later)
+  earlier.absorb(edit later)
   expect earlier.canvases == 5 and painter.image(earlier) == painter.image(whole)
+  expect later.canvases == 0 and painter.image(later) == Image.new(1)
 }

@@ -9,12 +9,16 @@ pub data ProgressRow { snapshots: Size, noise_level: F64, found: Size }
 
 // `total` has the finished snapshots that belong in the next row. Those of later batches wait in
 // `ahead`, by batch. The last row is left to whoever makes the whole map.
+//
+// The spares are used again, since each thread would hold on to the memory of any that it freed.
 type Progress {
   batch_size: SnapshotCount,
   snapshots: SnapshotCount,
   total: Total,
   ahead: Map<Size, Total> = Map(),
   rows: List<ProgressRow> = [],
+  spare_image: Image? = none,
+  spare_totals: List<Total> = [],
 }
 
 // If the plan asks for no rows, all of the snapshots are one batch.
@@ -29,16 +33,22 @@ fn Progress.new(plan: Plan, take blank: Total) -> Progress {
 fn Progress.add(edit self, observer: Observer, index: Size, canvas: Canvas) {
   batch = index / @batch_size
   if batch > @rows.size {
-    @ahead.get_or_insert_by(batch, () => observer.blank_total()).add(canvas)
+    @ahead
+      .get_or_insert_by(batch, () => @spare_totals.pop() else observer.blank_total())
+      .add(canvas)
     return
   }
 
   @total.add(canvas)
   while @total.canvases == (@rows.size + 1) * @batch_size and @total.canvases < @snapshots {
-    var image = observer.painter.image(@total)
+    var image = observer.painter.image(@total, @spare_image.take())
     image.normalize()
     @rows.push(observer.progress_row(@total.canvases, image))
-    if @ahead.swap_remove(@rows.size) is some(next) { @total.merge(next) }
+    @spare_image = image
+
+    var next = @ahead.swap_remove(@rows.size) else return
+    @total.absorb(edit next)
+    @spare_totals.push(next)
   }
 }
 
