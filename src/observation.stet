@@ -343,6 +343,22 @@ fn Results.into_measurements(take self) -> List<Measurement> {
 }
 
 fn Observer.finish(self, take results: Results) -> Observation {
+  require results.progress.snapshots == @plan.snapshots
+  claim (result.progress is none) == (@plan.progress_every is none)
+
+  // No row appears twice.
+  claim if result.progress is some(rows) {
+    every i in 1..rows.size { rows[i - 1].snapshots < rows[i].snapshots }
+  }
+
+  // The last row is for the very map that's returned.
+  claim if result.progress is some(rows) {
+    rows.last() is some(row)
+      and row.snapshots == @plan.snapshots
+      and identical(row.noise_level, result.image.noise_level)
+      and row.found == peaks.count_found(result.image, @sources, @plan.telescope.resolution())
+  }
+
   earlier_rows = results.progress.rows
   var image = @painter.image(results.progress.total), kept: Spectra? = none
   if @plan.keeps_spectra {

@@ -20,6 +20,7 @@ type Progress {
   spare_image: Image? = none,
   spare_totals: List<Total> = [],
 }
+  claim every i, row in @rows { row.snapshots == (i + 1) * @batch_size < @snapshots }
 
 // If the plan asks for no rows, all of the snapshots are one batch.
 fn Progress.new(plan: Plan, take blank: Total) -> Progress {
