@@ -24,3 +24,12 @@ done <<END
 1 --sources 1 --antennas 2 --snapshots 1 --lags 20000 --samples 20501
 50 --sources 60 --antennas 8 --snapshots 4 --lags 16 --samples 100000
 END
+
+# The same for progress, with a row for every snapshot.
+while read -r rows options; do
+  timeout 60 "$PROGRAM" $options --snapshots $rows --progress 1 > report || { echo "exit code $?: $options"; exit 1; }
+  [ "$(grep -cE '^ +[0-9]+ +[0-9]+\.[0-9]{4} +[0-9]+$' report)" = $rows ] || { cat report; exit 1; }
+done <<END
+1000 --sources 1 --antennas 2 --lags 16 --samples 517000
+2 --sources 5000 --antennas 2 --lags 16 --samples 1034
+END

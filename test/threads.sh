@@ -16,6 +16,18 @@ for threads in 1 2 3 64; do
   cmp many1 many$threads
   cmp map1.png map$threads.png
 
+  # These snapshots are so short that later ones often finish first. With a row for each, the
+  # threads also have to wait for one that's slow.
+  for every in 1 7; do
+    faint="--antennas 3 --samples 120000 --snapshots 60 --lags 16 --progress $every"
+    "$PROGRAM" $faint --threads $threads --out progress.png > progress$every-$threads
+    cmp progress$every-1 progress$every-$threads
+  done
+
+  sed '/^The map emerges/,/^All of the pairs/{/^All/!d;}' progress7-$threads > rest
+  "$PROGRAM" ${faint% --progress*} --threads $threads --out usual.png | cmp rest -
+  cmp usual.png progress.png
+
   # A fit to sources this close is touchy, and these are enough spectra for the threads to share.
   close="--antennas 2 --samples 1000003 --snapshots 200 --lags 16 --noise 0 --threads $threads
     --plant 28,28,1 --plant 28.1,28,1 --plant 28,28.3,1 --plant 27,27,0.5 --clean --clean-limit 5"
@@ -26,5 +38,8 @@ done
 
 "$PROGRAM" $close --data close | cmp clean1 -
 grep -q '^The detections' clean1
+
+"$PROGRAM" $faint --data faint | cmp progress7-1 -
+grep -q '^The map emerges' progress7-1
 
 test -s data1/counts-002.csv
