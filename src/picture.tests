@@ -75,6 +75,13 @@ test "a detection that's lost in the noise doesn't make the noise bright" {
   expect cleaned_shades([1.0, 1e-9], 0.001, [0.001])[0] < 64
 }
 
+test "a fainter detection is shaded as if at 5 times the noise level, and one of zero has no say" {
+  pixels = [0.001, 0.004, 0.0390625, 0.1, 0.6]
+  expect cleaned_shades([1.0, each(1e-9, 0.03)], 0.0078125, pixels)
+    == cleaned_shades([1.0, 0.0390625], 0.0078125, pixels)
+  expect cleaned_shades([1.0, 0.1, 0.0], 0.001, pixels) == cleaned_shades([1.0, 0.1], 0.001, pixels)
+}
+
 test "with no detections, the cleaned map is shaded as usual" {
   expect cleaned_shades([], 0.21, [0.1, 0.5]) == [shade(0.1), shade(0.5)]
 }
