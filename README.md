@@ -39,6 +39,26 @@ Noise itself reaches 5 times its level somewhere in about one map of 200, but se
 That and `--out` are checked before observing. If the picture can't be saved after all, as on a full
 disk, you still get the report.
 
+## Watching the map emerge
+
+`--progress N` shows the sources climbing out of the noise:
+
+    tmp/skymap --noise 1000 --samples 8000000 --progress 16
+
+The report then has this just before its map, with a row for every N snapshots and one for them all:
+
+    The map emerges as the snapshots add up.
+
+      snapshots  noise level  found
+             16       0.1362      2
+             32       0.0950      4
+             48       0.0786      4
+             64       0.0689      5
+
+A row is for the uncleaned map of that many snapshots, scaled so that its brightest pixel is 1. They're
+always the observation's first ones, whichever the threads finish first. `found` counts the sources
+that this map's peaks find, and it can fall as well as rise.
+
 ## Cleaning
 
 A bright source's sidelobes bury its faint neighbors, however long you listen. `--clean` takes them
@@ -113,6 +133,9 @@ they take 3 and 6 times as long.
 | `--samples 100000000 --noise 1000` | 1.0 s | 8.5 MB |
 | `--antennas 27 --samples 8000000 --snapshots 144 --lags 96 --sources 12` | 0.7 s | 13 MB |
 
+`--progress` with ten rows adds 1 to 1.5 MB to each, and too little time to measure. A row takes about
+a millisecond, and only one is made at a time, so 30,000 of them take half a minute.
+
 `--clean` keeps every pair's spectrum from every snapshot, and paints the whole map again for each
 detection. The default observation then takes 0.3 s and 22 MB. The 27 antennas take 7 s and 81 MB, or
 40 s if there are enough sources for 50 detections. Fitting takes over as the detections grow, so
@@ -144,6 +167,9 @@ Proved:
 - **A peak under 5 times the noise level is never matched with a source.** Working out that level,
   finding the peaks and counting the matches in the report are only tested. The same goes for a
   detection.
+- **No row of progress appears twice, and the last is for the observation's own uncleaned map.** It
+  has that map's noise level, and the number of sources that `peaks.count_found` finds there. That the
+  report counts the same number is only tested, and so is printing the table.
 - **Cleaning makes no more rounds or detections than its limit, and its reason for stopping is the
   first that's true** of the leftover that its final detections give. Subtracting them, painting the
   leftover and printing the reason are only tested.
@@ -163,7 +189,7 @@ Also proved, of the command itself:
 
 `stet prove` lists one kind of assumption, which is that the code that a claim repeats returns. For
 the reads in `Window.copy_to`, the function makes the same reads itself, and is proved never to panic.
-The claims on cleaning and adjusting likewise repeat calls that those functions have made.
+The claims on cleaning, adjusting and progress likewise repeat calls that those functions have made.
 
 Only tested:
 - **Counts, in the built program.** The proofs are about the source. test/recount.py recounts the
@@ -171,7 +197,7 @@ Only tested:
 - **Threads.** What a thread's working memory held before, and which antennas share it, make no
   difference to the signs. Snapshots can finish in any order. test/threads.sh checks that the signs,
   counts, report and picture are the same, byte for byte, with a limit of 1, 2, 3 or 64 threads. It
-  checks a cleaned report and picture too.
+  checks a cleaned report and picture too, and the table of progress.
 - **Signs** are compared with a plain version that works out every voltage. How near zero an estimate
   can be trusted is a matter of statistics, and not a strict bound: the margin is over 30 standard
   deviations of its rounding error.
@@ -185,6 +211,8 @@ Only tested:
 - **The map** can be made again from the counts and the geometry, without knowing what was planted.
 - **The noise level** is within 0.1% of a plain version's for the middle pixel, and within 5% of how
   widely all the pixels scatter in hundreds of maps of pure noise.
+- **Progress** has a row for every N snapshots, which matches a map that's made afresh from their
+  counts. Asking for it changes nothing else in the report, the picture or the saved data.
 - **Cleaning loses no light and invents none.** On generated skies, the leftover and a plain version's
   map of each detection add up to the uncleaned map.
 - **Detections** stay on the map with a brightness of zero or more, and no nudge betters their fit.
@@ -193,8 +221,8 @@ Only tested:
 - **Saving.** An earlier observation is never changed or added to, even by runs that start at once,
   so long as the disk has locks. That's tried on a simulated disk, and by test/saving.sh on a real one.
 - **Large runs.** test/sizes.sh gives a minute each to very many sources, antennas, snapshots, lags
-  and samples, and to cleaning many antennas, snapshots, lags and detections. slow/cleaning.sh times
-  the cleaning of full-sized observations.
+  and samples, to cleaning many antennas, snapshots, lags and detections, and to many rows of
+  progress. slow/cleaning.sh times the cleaning of full-sized observations.
 - Everything else, including the geometry, the text and the PNG file.
 
 Indexes and integer arithmetic that the compiler can't prove safe are checked at run time.
