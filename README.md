@@ -143,53 +143,42 @@ the default array needs 11 s for 100 of them, and a minute for 176.
 
 ## What's proved, and what's tested
 
-The proofs cover every call that returns. That a run ends, and doesn't panic, is only tested.
+The proofs are about calls that return, so it's only tested that a run ends and doesn't panic. It's
+also only tested that the command line's numbers reach the proved code, and that its answers are
+printed and saved correctly.
 
 Proved:
-- **Every count is the one that comparing samples singly would give,** for streams of any length, at
-  any lag, with chunks of any size, and in whatever pieces the words arrive. That covers the number
-  compared and the number that disagreed. `Count.is_right` in correlator.stet says what it means.
-  - At every lag, each sample falls in exactly one chunk.
-  - No sample is counted before it has arrived, or forgotten while a chunk still needs it.
-  - Once every sample has arrived, none is left uncounted.
-  - A snapshot's counts are for the signs that its antennas heard, and with `--data` they're right
-    for the signs that are saved with them. Writing the files, and passing the counts on to the map
-    and the report, are only tested.
+- **Every count is the one that comparing samples singly would give.** That covers the number compared
+  and the number that disagreed, at any length and any lag, and across word and chunk boundaries. The
+  counts are for the signs that the antennas heard, which are the ones that `--data` is given to save.
+  Passing the counts on to the map is only tested.
 - **Every two antennas are counted exactly once** in each snapshot, at as many consecutive lags as
   were asked for. Where those lags are centered is only tested.
-- **The same signs give the same counts on any number of threads.** A snapshot's seed doesn't depend
-  on the threads, and they move each source and receiver on exactly once for each block. That the
-  signs themselves come out the same is only tested.
-- **Each snapshot is handed out exactly once,** it listens for its whole share of the samples, and the
-  shares add up to the number that was asked for. Without `--data`, the library's
-  `parallel.work_through` runs the snapshots, and no proof says that it finishes each one. So every
-  such run checks that the finished snapshots' samples add up.
-- **A peak under 5 times the noise level is never matched with a source.** Working out that level,
-  finding the peaks and counting the matches in the report are only tested. The same goes for a
-  detection.
+- **The same signs give the same counts on any number of threads,** and a snapshot's seed doesn't
+  depend on the threads. That the signs themselves come out the same is only tested.
+- **Snapshots are started in order, with none skipped or repeated.** Each listens for its whole share
+  of the samples, and the shares add up to the number that was asked for. With `--data`, a run that
+  succeeds is proved to take them all. Without it, each run checks at the end that the samples add up.
+  That every snapshot gets into the map is only tested.
+- **A peak or a detection under 5 times the noise level is never matched with a source.** Working out
+  that level, finding the peaks, matching the brighter ones and counting the matches are only tested.
 - **No row of progress appears twice, and the last is for the observation's own uncleaned map.** It
-  has that map's noise level, and the number of sources that `peaks.count_found` finds there. That the
-  report counts the same number is only tested, and so is printing the table.
-- **Cleaning makes no more rounds or detections than its limit, and its reason for stopping is the
-  first that's true** of the leftover that its final detections give. Subtracting them, painting the
-  leftover and printing the reason are only tested.
-- **Adjusting never makes a fit worse,** by the program's own measure of it, and never adds or drops a
-  detection. That the measure is the sum of squares, and that the fit gets to its least, are only
-  tested.
-
-Those proofs begin at the observation's plan and cleaning's limit. That these have the command line's
-numbers is only tested.
-
-Also proved, of the command itself:
+  has that map's noise level, and counts the sources from that map's peaks. That the report counts the
+  same number, and that the earlier rows have the right noise level and count, are only tested.
+- **Cleaning keeps to its limit, and gives the true reason for stopping:** the first of the three that
+  applies to its final leftover. Working out the leftover and its noise level is only tested.
+- **Adjusting the detections never makes their fit worse,** by the program's own measure, and never
+  adds or drops one. That this measure is the sum of squares, and that adjusting reaches the nearest
+  best fit, are only tested.
 - **A run that's refused** for its `--data` or `--out` doesn't observe, save a snapshot or the
   picture, or print the report. Which runs are refused, and that the checks themselves change no
   file, are only tested.
 - **Once there's a map, the command tries to print,** even if the picture can't be saved. That it
   prints the whole report is only tested.
 
-`stet prove` lists one kind of assumption, which is that the code that a claim repeats returns. For
-the reads in `Window.copy_to`, the function makes the same reads itself, and is proved never to panic.
-The claims on cleaning, adjusting and progress likewise repeat calls that those functions have made.
+`stet prove` lists one kind of assumption: where a claim runs some code again, that code returns. In
+each case the program runs the same code itself, in `Window.copy_to`, cleaning, adjusting
+or progress.
 
 Only tested:
 - **Counts, in the built program.** The proofs are about the source. test/recount.py recounts the
