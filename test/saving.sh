@@ -65,3 +65,26 @@ if [ -c /dev/full ]; then
   test $status = 1
   cmp map.png new/map.png
 fi
+
+# Suspends a slow run after its first snapshot, while the given command takes its folder away and
+# another run saves under that name. The other's observation has to stay whole.
+slow='--antennas 4 --snapshots 4 --samples 800000 --sources 1000'
+displaced_by() {
+  rm -rf run
+  "$PROGRAM" $slow --data run > report 2> error &
+  until [ -e run/counts-000.csv ]; do kill -0 $! && sleep 0.01; done
+  kill -STOP $!
+  "$@" && "$PROGRAM" $small --seed "$(cat winner)" --data run > /dev/null || :
+  kill -CONT $!
+  status=0 && wait $! || status=$?
+  diff -rq alone run
+}
+
+displaced_by rm -r run
+test $status = 1
+test "$(cat report error)" = 'skymap: "run": no such file or folder'
+
+displaced_by mv run renamed
+test $status = 0
+"$PROGRAM" $slow --data undisturbed | diff - report
+diff -rq undisturbed renamed
