@@ -52,6 +52,9 @@ fn is_data_name(name: [u8]) -> Bool {
 pub fn Folder.save(self, snapshot: Snapshot) {
   proved require snapshot.is_right()
 
+  // It looks up no path, which could lead to another folder by now.
+  claim never uses files except [io.Folder.save, io.Folder.save_with]
+
   number = snapshot.index.zero_pad(3)
   io.save_with("{@path}/signs-{number}.txt", durable: false, add => {
     for stream in snapshot.streams { add("{stream.spell(stream.size)}\n") }
