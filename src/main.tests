@@ -2,6 +2,7 @@
 import file_details
 import io
 import sim
+import system
 import server/scenarios {
   CommandResult, check_concurrent, main_host, read_file, read_file_bytes, run_command, write_file,
 }
@@ -225,6 +226,24 @@ test "whenever its folder loses its name, a run saves only in the one that it fo
     } else {
       expect result.exit_code == 0 and (is_removed or files_in("renamed") == whole)
     }
+  })
+}
+
+test "a final /. makes no difference to --data" with scenarios {
+  with_tool(() => {
+    expect run_command("{tiny} --data plain").exit_code == 0
+    io.make_folders("empty")
+    io.make_folders("elsewhere")
+    file_details.make_symlink("elsewhere", "link")
+    (folder, ending) = (each("empty", "new", "new/run", "link"), each("/.", "/./", "/./."))
+    expect run_command("{tiny} --data {folder}{ending}") == run_command(tiny)
+    expect files_in(system.any_path(folder)) == files_in("plain")
+
+    before = all_files()
+    again = run_command("{tiny} --seed 2 --data {folder}{ending}")
+    expect again.exit_code == 1 and again.stdout == "" and all_files() == before
+    expect again.stderr.starts_with("skymap: \"{folder}/")
+      and again.stderr.ends_with("\" already holds an observation\n")
   })
 }
 

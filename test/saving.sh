@@ -52,6 +52,14 @@ refused alone/signs-000.txt $long --out alone/signs-000.txt
 diff "$reports/new-folder.txt" report
 test -s new/map.png
 
+mkdir mine && echo 'my notes' > mine/notes.txt
+"$PROGRAM" --samples 100000 --snapshots 4 --seed 2 --data mine/. | diff "$reports/new-folder.txt" -
+diff -r -x notes.txt new/run mine
+refused 'already holds an observation' --samples 100000 --snapshots 4 --data mine/.
+"$PROGRAM" --samples 100000 --snapshots 4 --seed 2 --data newer/run/. --out newer/run/map.png > report
+diff -r -x map.png new/run newer/run
+cmp new/map.png newer/run/map.png
+
 # A picture that fails at the end doesn't cost the report, or the other way round.
 if [ -c /dev/full ]; then
   status=0
