@@ -25,6 +25,8 @@
 13. The last row of `--progress` is for the report's own uncleaned map, and finds as many sources as
     the report says for that map.
 14. Asking for progress changes nothing else in the report, the picture or the saved data.
+15. A run saves signs and counts only in the folder that it found free, whatever happens to that
+    folder's name meanwhile.
 
 ## Other rules that a user would notice
 - An antenna's samples are for the whole observation, and are split among its short snapshots.
@@ -70,6 +72,10 @@
   three or more digits, even from a run that was interrupted. Other files are left alone.
 - A run waits for any other that's saving in its `--data` folder, and only then looks at the folder.
   On a disk that has no locks it can't wait, so two runs there mustn't start at once.
+- If the `--data` folder is renamed, the run goes on saving there. If it's removed before the last
+  snapshot is saved, the run stops at its next save, with exit code 1, no report and an error that
+  names the folder. The picture still goes to the name that `--out` gave, even in that folder.
+- A final `/.` makes no difference to `--data`.
 - Before observing, `--out` is refused if its folder is missing or can't be written to, or if it's a
   folder or a file that can't be replaced. It may be in a folder that `--data` makes, and it replaces
   an older picture. If saving fails at the end anyway, the whole report is printed, and then the error.

@@ -3,7 +3,8 @@ import io
 import ./observation { Snapshot }
 
 // A folder that held no observation, and that other runs are kept out of until this is dropped.
-pub type Folder { path: Path, lock: io.Lock? }
+// It's held open, so it stays the same folder whatever happens to its name.
+pub type Folder { opened: io.Folder, lock: io.Lock? }
 
 pub type Refusal = occupied(folder: Text) | data_name(path: Text)
 
@@ -19,18 +20,20 @@ pub Refusal is Shown {
 // Makes the folder if it's missing. If another run is saving there, this waits for it to end.
 pub fn Folder.reserve(path: Path) -> Folder {
   claim if succeeds {
-    any io.list_names(listed) returned names {
-      listed == path and every name in names { not is_data_name(name) }
+    any io.Folder.list_names(listed, below) returned names {
+      identical(listed, result.opened)
+        and below == ""
+        and every name in names { not is_data_name(name) }
     }
   }
 
-  io.make_folders(path)
+  opened = io.Folder.open_or_create(path)
 
   // The lock comes first, or two runs could both find the folder empty. Some disks have no locks.
-  lock: io.Lock? = io.lock("{path}/") catch io.Error { reason: :unsupported, .. } { none }
-  if io.list_names(path).any(name => is_data_name(name)) { fail Refusal.occupied(path.display()) }
+  lock: io.Lock? = opened.lock() catch io.Error { reason: :unsupported, .. } { none }
+  if opened.list_names().any(name => is_data_name(name)) { fail Refusal.occupied(path.display()) }
 
-  Folder { path, lock }
+  Folder { opened, lock }
 }
 
 // Fails if saving at `path` could replace an observation's signs or counts, or add to them.
@@ -53,14 +56,20 @@ pub fn Folder.save(self, snapshot: Snapshot) {
   proved require snapshot.is_right()
 
   // It looks up no path, which could lead to another folder by now.
-  claim never uses files except [io.Folder.save, io.Folder.save_with]
+  claim never uses files except [io.Folder.save, io.Folder.save_with, io.Folder.list_names]
 
   number = snapshot.index.zero_pad(3)
-  io.save_with("{@path}/signs-{number}.txt", durable: false, add => {
-    for stream in snapshot.streams { add("{stream.spell(stream.size)}\n") }
-  })
+  {
+    @opened.save_with("signs-{number}.txt", durable: false, add => {
+      for stream in snapshot.streams { add("{stream.spell(stream.size)}\n") }
+    })
 
-  io.save("{@path}/counts-{number}.csv", counts_table(snapshot), durable: false)
+    @opened.save("counts-{number}.csv", counts_table(snapshot), durable: false)
+  } catch unsaved {
+    // If the folder has been removed, this fails and says so, where the save may only say "busy".
+    _ = @opened.list_names()
+    fail unsaved
+  }
 }
 
 fn counts_table(snapshot: Snapshot) -> Text {

@@ -187,16 +187,20 @@ test "of two runs that save in one folder at once, one is refused" with scenario
   with_tool(() => check_concurrent("{tiny} --data run", "{tiny} --seed 2 --data run"))
 }
 
-// More than a tiny run takes, even if it saves both its data and a picture.
-const most_file_operations = 120
+// More than a tiny run takes.
+const most_file_operations = 50
 
-// Runs a tiny observation, and calls `meddle` just before the file operation with that number.
-fn run_meddled_with(options: Str, operation: Int, meddle: concurrent fn()) -> CommandResult {
+// Runs a tiny observation, and calls `meddle` just before the file operation with that number, or
+// afterward if there are fewer. Returns the results of both.
+fn run_meddled_with(
+  options: Str,
+  operation: Int,
+  meddle: concurrent fn() -> Bool,
+) -> (CommandResult, Bool) {
   (result, meddled) =
     sim.pause_at_file_operation(operation, 1m, () => run_command("{tiny} {options}"), _ => meddle())
   if operation == most_file_operations { expect meddled is none }
-  if meddled is none { meddle() }
-  result
+  (result, meddled else meddle())
 }
 
 // Returns the name and contents of each file in a folder, in order of name.
@@ -207,24 +211,26 @@ fn files_in(folder: Path) -> List<(Text, List<u8>)> {
 test "whenever its folder loses its name, a run saves only in the one that it found free"
     with scenarios {
   with_tool(() => {
-    expect run_command("{tiny} --data undisturbed").exit_code == 0
-    expect run_command("{tiny} --seed 2 --data other").exit_code == 0
-    (whole, others) = (files_in("undisturbed"), files_in("other"))
+    for name in ["signs-000.txt", "counts-001.csv"] { write_file("other/{name}", "another's") }
+    others = files_in("other")
     io.make_folders("run")
     (is_removed, is_linked) = (each(false, true), each(false, true))
-    result = run_meddled_with("--data run", each(1..=most_file_operations), () => {
+    (result, was_saved) = run_meddled_with("--data run", each(1..=most_file_operations), () => {
+      is_saved = io.exists("run/counts-001.csv")
       if is_removed { io.remove_tree("run") } else { io.rename("run", "renamed") }
       if is_linked { file_details.make_symlink("other", "run") } else { io.rename("other", "run") }
+      is_saved
     })
 
     expect files_in("run") == others
     if result == occupied {
       expect is_removed or files_in("renamed").is_empty()
-    } else if is_removed and result.exit_code != 0 {
+    } else if is_removed and not was_saved {
       expect result
         == CommandResult { exit_code: 1, stderr: "skymap: \"run\": no such file or folder\n" }
     } else {
-      expect result.exit_code == 0 and (is_removed or files_in("renamed") == whole)
+      expect result == run_command("{tiny} --data undisturbed")
+      expect is_removed or files_in("renamed") == files_in("undisturbed")
     }
   })
 }
