@@ -48,6 +48,16 @@ refused alone $long --out alone
 refused both $long --out both --data both
 refused alone/signs-000.txt $long --out alone/signs-000.txt
 
+# Links can't get a picture onto an observation's name, whether or not that file is there yet.
+reserved="that name is for an observation's signs or counts"
+ln -s obs/signs-000.txt early.png
+refused "$reserved" --snapshots 2 --samples 4000 --data obs --out early.png
+"$PROGRAM" --snapshots 2 --samples 4000 --data obs > report
+mv obs/signs-000.txt kept.txt && ln -s ../kept.txt obs/signs-000.txt
+refused "$reserved" --snapshots 2 --samples 4000 --out obs/signs-000.txt
+refused "$reserved" $long --out early.png
+refused "$reserved" $long --out /dev/fd/3 3>> obs/signs-001.txt
+
 "$PROGRAM" --samples 100000 --snapshots 4 --seed 2 --data new/run --out new/map.png > report
 diff "$reports/new-folder.txt" report
 test -s new/map.png
