@@ -188,7 +188,7 @@ test "of two runs that save in one folder at once, one is refused" with scenario
 }
 
 // More than a tiny run takes.
-const most_file_operations = 50
+const most_file_operations = 80
 
 // Runs a tiny observation, and calls `meddle` just before the file operation with that number, or
 // afterward if there are fewer. Returns the results of both.
@@ -303,6 +303,65 @@ test "a picture that has no place is refused before observing, and no file chang
       "{tiny} --out {bad.path} {each("", "--data run", "--clean", "--progress 1")}"
     ) == CommandResult { exit_code: 1, stderr: "skymap: \"{bad.path}\": {bad.reason}\n" }
     expect all_files() == before
+  })
+}
+
+fn name_refusal(path: Str) -> Text {
+  "skymap: \"{path}\": that name is for an observation's signs or counts\n"
+}
+
+// Each link of a chain is in a numbered folder of its own, which `way` leads to from any other.
+// Below aliases/, the text of a path doesn't show where its `..` leads.
+test "a picture is refused just if some name along its chain of links is an observation's"
+    with scenarios {
+  with_tool(() => {
+    (links, way) = (each(0..=3), each("..", "/here", "../aliases"))
+    data_name_at = each(0..=links + 1)
+    names = List.filled_by(links + 1, i => {
+      if i == data_name_at { ["signs-000.txt", "counts-1000.csv"][i % 2] } else { "map.png" }
+    })
+
+    io.make_folders("aliases")
+    for i, name in names {
+      io.make_folders("./{i}")
+      file_details.make_symlink(system.any_path("../{i}"), "aliases/{i}")
+      if i < links {
+        file_details.make_symlink(system.any_path("{way}/{i + 1}/{names[i + 1]}"), "./{i}/{name}")
+      }
+    }
+
+    (start, end) = ("0/{names[0]}", "{links}/{names[links]}")
+    if each(false, true) { write_file(end, "mine") }
+    before = all_files()
+    result = run_command("{tiny} --out {start}")
+    if data_name_at <= links {
+      expect result == CommandResult { exit_code: 1, stderr: name_refusal(start) }
+      expect all_files() == before
+    } else {
+      expect result.exit_code == 0 and all_files().keys() == [end]
+      expect (read_file_bytes(end) else [])[1..4] == "PNG".bytes
+    }
+  })
+}
+
+test "whenever a link to the signs appears at --out, the picture doesn't follow it" with scenarios {
+  with_tool(() => {
+    undisturbed = run_command("{tiny} --data undisturbed")
+    operation = each(1..=most_file_operations)
+    (result, was_observed) = run_meddled_with("--data run --out map.png", operation, () => {
+      io.remove("map.png")
+      file_details.make_symlink("run/signs-000.txt", "map.png")
+      io.exists("run/counts-001.csv")
+    })
+
+    if result.stdout == "" {
+      expect not was_observed and files_in("run").is_empty()
+    } else {
+      expect result.stdout == undisturbed.stdout and files_in("run") == files_in("undisturbed")
+    }
+
+    expect result == undisturbed
+      or (result.exit_code, result.stderr) == (1, name_refusal("map.png"))
   })
 }
 
