@@ -27,6 +27,7 @@
 14. Asking for progress changes nothing else in the report, the picture or the saved data.
 15. A run saves signs and counts only in the folder that it found free, whatever happens to that
     folder's name meanwhile.
+16. No link lets a picture replace or create a file that's named like an observation's.
 
 ## Other rules that a user would notice
 - An antenna's samples are for the whole observation, and are split among its short snapshots.
@@ -80,7 +81,9 @@
   folder or a file that can't be replaced. It may be in a folder that `--data` makes, and it replaces
   an older picture. If saving fails at the end anyway, the whole report is printed, and then the error.
 - A picture named like an observation's files, signs-NNN.txt or counts-NNN.csv, is refused before
-  observing, since it could replace one of them or add to them.
+  observing, since it could replace one of them or add to them. So is one whose links lead through or
+  end at such a name, whether or not that file exists. The names of folders on the way don't count.
+  The links are checked again as the picture is saved, and a refusal then comes after the report.
 - A run that's refused prints nothing on standard output. It may leave empty `--data` folders.
 - The exit code is 2 for a mistake on the command line, which comes first. It's 1 if `--data` or
   `--out` is refused, or if the report, the picture or the data can't be written. It's 101 if

@@ -2,4 +2,7 @@ stet 55 sha384:26ddffcae810c9e652173bd82c143449b901fbec22662ef3d37be99e9c436ea6b
 
 // All that this program may access. If its code needs more, stet check says what to add.
 limits src/main.stet
+  // The links at --out can lead through any folder, and only their names are read.
+  may read anything
   may edit $--out, $--data
+  only src/links may use system.any_path, system.Path.parent

@@ -1,5 +1,6 @@
 // Saves each snapshot's signs and counts as text, for a student to check or to map another way.
 import io
+import ./links
 import ./observation { Snapshot }
 
 // A folder that held no observation, and that other runs are kept out of until this is dropped.
@@ -38,8 +39,7 @@ pub fn Folder.reserve(path: Path) -> Folder {
 
 // Fails if saving at `path` could replace an observation's signs or counts, or add to them.
 pub fn refuse_data_name(path: Path) {
-  target = io.real_path(path) catch io.Error { reason: :missing, .. } { path.display() }
-  if target.split('/').last() is some(name) and is_data_name(name) {
+  if links.names_along(path).any(name => is_data_name(name.bytes)) {
     fail Refusal.data_name(path.display())
   }
 }

@@ -88,6 +88,7 @@ fn run(options: Options) {
     observation.observe never called
       and observation.survey never called
       and data_files.Folder.save never called
+      and picture_file.save never called
       and io.save never called
       and io.write_stdout never called
   }
@@ -96,7 +97,7 @@ fn run(options: Options) {
     data_files.Folder.reserve,
     data_files.Folder.save,
     picture_file.check,
-    io.save,
+    picture_file.save,
   ]
 
   // Once there's a map, no failure gets in the way of printing the report.
@@ -143,7 +144,7 @@ fn run(options: Options) {
       none => picture.draw(image, sources)
     }
 
-    io.save(file.path(), drawn) catch unsaved {
+    picture_file.save(file.path(), drawn) catch unsaved {
       io.write_stdout(text) catch unprinted { Log.line("skymap: {unprinted}") }
       fail unsaved
     }

@@ -360,8 +360,11 @@ test "whenever a link to the signs appears at --out, the picture doesn't follow 
       expect result.stdout == undisturbed.stdout and files_in("run") == files_in("undisturbed")
     }
 
-    expect result == undisturbed
-      or (result.exit_code, result.stderr) == (1, name_refusal("map.png"))
+    // If the link appears just as a save is looking the name up, the save itself denies it.
+    is_refused = result.stderr == name_refusal("map.png")
+      or (result.stderr.starts_with("skymap: \"map.png")
+        and result.stderr.ends_with("\": access is denied\n"))
+    expect result == undisturbed or (result.exit_code == 1 and is_refused)
   })
 }
 

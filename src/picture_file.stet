@@ -1,4 +1,4 @@
-// Finds out whether a picture can be saved, before there is one.
+// Saves the picture, and finds out whether it can be saved before there is one.
 import io
 import ./data_files
 
@@ -18,5 +18,17 @@ pub fn check(path: Path) {
       // The failure's own path may be where a link leads, and not what the user typed.
       io.Error(failure) => fail io.error(path, failure.reason)
     }
+  }
+}
+
+// The links at `path` may have changed since `check`, so they're checked again.
+pub fn save(path: Path, picture: [u8]) {
+  data_files.refuse_data_name(path)
+  io.save_with(path, add => {
+    // The save has now chosen its file, so a link that's made after this can't redirect it.
+    data_files.refuse_data_name(path)
+    add(picture)
+  }) catch io.Error { reason: :invalid, .. } {
+    io.save(path, picture)  // Only this writes to a device.
   }
 }

@@ -62,6 +62,15 @@ refused "$reserved" $long --out /dev/fd/3 3>> obs/signs-001.txt
 diff "$reports/new-folder.txt" report
 test -s new/map.png
 
+# Other links are followed: into a folder of any name, and to an open file or a pipe.
+mkdir counts-007.csv && ln -s counts-007.csv/map.png linked.png
+"$PROGRAM" --samples 100000 --snapshots 4 --seed 2 --out linked.png > report
+cmp counts-007.csv/map.png new/map.png
+"$PROGRAM" --samples 100000 --snapshots 4 --seed 2 --out /dev/fd/3 3> opened.png > report
+cmp opened.png new/map.png
+"$PROGRAM" --samples 100000 --snapshots 4 --seed 2 --out /dev/stdout | cat > piped
+cat new/map.png report | cmp - piped
+
 mkdir mine && echo 'my notes' > mine/notes.txt
 "$PROGRAM" --samples 100000 --snapshots 4 --seed 2 --data mine/. | diff "$reports/new-folder.txt" -
 diff -r -x notes.txt new/run mine
