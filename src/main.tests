@@ -24,6 +24,16 @@ test "it finds a source that was planted" with scenarios {
   })
 }
 
+test "a source too faint to see doesn't get the credit for a bright peak" with scenarios {
+  with_tool(() => {
+    bright = each("--plant 0,0,1", "--plant 1,0,1 --plant -1,0,1")
+    output = run_command("{small} --noise 1 --plant 0,0,0.001 {bright} --clean").stdout
+    expect output.contains("  (not found)                 0.00    0.00    0.00\n")
+    expect output.contains("  (not found)                 0.00    0.00   0.001\n")
+    expect not output.contains("Found 0 of")
+  })
+}
+
 test "an empty sky shows only noise" with scenarios {
   with_tool(() => {
     output = run_command("{small} --sources 0").stdout

@@ -21,4 +21,10 @@ progress-every --antennas 8 --snapshots 3 --samples 300000 --lags 17 --noise 100
 progress-only-last --antennas 8 --snapshots 4 --samples 400000 --plant 0,0,2 --plant 25,-25,1 --seed 2 --progress 100
 progress-clean --antennas 6 --snapshots 6 --samples 1200000 --noise 5 --plant 5.1,-3.37,1 --plant -15,12,0.03 --seed 1 --threads 1 --clean --progress 3
 progress-many --antennas 2 --snapshots 1200 --samples 1200000 --lags 16 --noise 5 --plant 5,-3,1 --seed 2 --threads 1 --progress 1000
+match-faint-between --snapshots 8 --samples 1000000 --noise 5 --plant 1,0,1 --plant -1,0,0.9 --plant 0,0,0.001 --clean --seed 1
+match-brighter-of-two --snapshots 8 --samples 1000000 --noise 5 --plant 0,0,0.5 --plant 0,0,1 --clean --seed 2
+match-a-quarter --snapshots 8 --samples 1000000 --noise 5 --plant 1,0,4 --plant -1,0,3.6 --plant 0,0,1 --seed 3
+match-under-a-quarter --snapshots 8 --samples 1000000 --noise 5 --plant 1,0,4 --plant -1,0,3.6 --plant 0,0,0.99 --seed 3
+match-sidelobe --plant 5,-3,1 --plant -3.02,2.28,1e-9 --progress 64
+final-dot --snapshots 2 --samples 40000 --data new/run/. --out new/run/map.png
 END
