@@ -61,6 +61,14 @@ pub fn identify(found: [Peak], sources: [Source], resolution: F64, noise_level: 
     if peak.brightness < 5.0 * noise_level { result[i] is none }
   }
 
+  // A peak never stands for a source under a quarter of its own brightness.
+  claim every i, peak in found {
+    if result[i] is some(index) {
+      sources.map(source => source.brightness).max() is some(strongest)
+        and 4.0 * (sources[index].brightness / strongest) >= peak.brightness
+    }
+  }
+
   var matches = List<Int?>(), is_taken = List.filled(sources.size, false)
   for peak in found {
     if peak.is_too_faint(noise_level) {

@@ -67,3 +67,31 @@ test "of the brightest pixels, the first in reading order is taken, even on the 
   expect brightest_pixel(image)
     == Peak { position: Position { east: -32.0, north: 5.0 }, brightness: -1.0 }
 }
+
+// Whole numbers, and few of them, so that ties and exact quarters are common.
+data Spot { east: Int where 0 <= it <= 4, brightness: Int where 1 <= it <= 8 }
+
+test "a peak stands for the nearest, brightest and first free source of a quarter its brightness" (
+  seen: List<Spot>,
+  planted: List<Spot>,
+) {
+  found = seen.map(spot => peak_at(F64(spot.east), F64(spot.brightness) / 8.0))
+  sources = planted.map(spot => source_at(F64(spot.east), 0.0, F64(spot.brightness)))
+  strongest = planted.map(spot => spot.brightness).max() else 1
+  matches = identify(found, sources, 2.0, 0.05)
+  for i, peak in seen {
+    var ranked = List<(Int, Int, Int)>()
+    for index, source in planted {
+      distance = (source.east - peak.east).abs()
+      is_bright_enough = 4 * 8 * source.brightness >= peak.brightness * strongest
+      if peak.brightness >= 2
+          and distance <= 2
+          and is_bright_enough
+          and not matches[..i].has(index) {
+        ranked.push((distance, -source.brightness, index))
+      }
+    }
+
+    expect matches[i] == ranked.min().map(best => best.2)
+  }
+}
