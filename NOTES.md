@@ -28,6 +28,7 @@
 15. A run saves signs and counts only in the folder that it found free, whatever happens to that
     folder's name meanwhile.
 16. No link lets a picture replace or create a file that's named like an observation's.
+17. A peak or a detection never stands for a source under a quarter of its own brightness.
 
 ## Other rules that a user would notice
 - An antenna's samples are for the whole observation, and are split among its short snapshots.
@@ -48,9 +49,12 @@
 - A map's noise level is the standard deviation that its middle pixel would have if every sign were
   an independent coin toss, scaled as the map is. It comes from the counts and how they're combined,
   and never from `--noise` or what was planted. Sidelobes are no part of it.
-- The report lists one more peak than there are sources. A source is found if one of those is within
-  the resolution of it, and has a pixel of at least 5 times the noise level. A peak stands for only
-  one source. Not finding one isn't an error.
+- The report lists one more peak than there are sources. A source is found if one of those stands for
+  it. Not finding one isn't an error.
+- Peaks take their sources brightest first, one each, if they have a pixel of at least 5 times the
+  noise level. A peak may take any source within the resolution that isn't yet taken, and has at least
+  a quarter of its brightness, as the table scales the two but before rounding. Of those it takes the
+  nearest, then the brightest, then the first planted. With none, it's `(noise or a sidelobe)`.
 - With `--clean`, a detection is a point source that's equally bright in every channel. Its
   brightness is zero or more, and it's anywhere on the map, up to 32 arcminutes out along each axis.
 - Of the leftover's pixels that tie for brightest, cleaning takes the first in reading order.

@@ -6,6 +6,9 @@ import ./telescope { Position }
 // How many times the map's noise level a peak has to reach, to stand for a source.
 pub const least_signal_to_noise = 5.0
 
+// How many times as bright as a source a peak can be, and still stand for it.
+const most_excess = 4.0
+
 // `brightness` is that of its brightest pixel.
 pub data Peak { position: Position, brightness: F64 }
 
@@ -52,8 +55,18 @@ pub fn brightest_pixel(image: Image) -> Peak {
   }
 }
 
-// Returns, for each peak, the index of the nearest source within `resolution` that no earlier peak
-// has taken. So two sources that blur into one peak don't both count as found.
+// Returns the peak that each source would have on a perfect map, where the brightest is 1.
+pub fn ideal(sources: [Source]) -> List<Peak> {
+  strongest = sources.map(source => source.brightness).max() else return []
+  sources.map(source => Peak {
+    position: source.position,
+    brightness: source.brightness / strongest,
+  })
+}
+
+// Returns, for each peak, the index of the source that it stands for. Of those within `resolution`
+// that are bright enough, that's the nearest, then the brightest, then the first. A source that an
+// earlier peak has taken is left out, so two that blur into one peak don't both count as found.
 pub fn identify(found: [Peak], sources: [Source], resolution: F64, noise_level: F64) -> List<Int?> {
   // A peak under 5 times the noise level stands for no source.
   claim result.size == found.size
@@ -69,8 +82,15 @@ pub fn identify(found: [Peak], sources: [Source], resolution: F64, noise_level: 
     }
   }
 
+  planted = ideal(sources)
   var matches = List<Int?>(), is_taken = List.filled(sources.size, false)
   for peak in found {
+    invariant every i, matched in matches {
+      if matched is some(index) {
+        0 <= index < sources.size and most_excess * planted[index].brightness >= found[i].brightness
+      }
+    }
+
     if peak.is_too_faint(noise_level) {
       matches.push(none)
       continue
@@ -80,7 +100,8 @@ pub fn identify(found: [Peak], sources: [Source], resolution: F64, noise_level: 
     nearest = List
       .filled_by(sources.size, i => i)
       .filter(i => not is_taken[i] and distances[i] <= resolution)
-      .min_by(i => distances[i])
+      .filter(i => most_excess * planted[i].brightness >= peak.brightness)
+      .min_by(i => (distances[i], -sources[i].brightness))
     if nearest is some(i) { is_taken[i] = true }
     matches.push(nearest)
   }

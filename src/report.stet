@@ -163,7 +163,7 @@ fn comparison(
   noise_level: F64,
 ) -> Text {
   matches = peaks.identify(found, sources, resolution, noise_level)
-  strongest = sources.map(source => source.brightness).max() else 1.0
+  planted = peaks.ideal(sources)
   var text = """
     {listing.heading.pad_end(27)}What was planted
        east   north  bright       east   north  bright   off by
@@ -173,7 +173,7 @@ fn comparison(
     text.add("{columns(peak, listing)}    ")
     if matches[i] is some(index) {
       off_by = peak.position.distance_to(sources[index].position)
-      text.add("{columns(as_peak(sources[index], strongest), listing)}{number(off_by)}'\n")
+      text.add("{columns(planted[index], listing)}{number(off_by)}'\n")
     } else if peak.is_too_faint(noise_level) {
       text.add("  (too faint to tell from noise)\n")
     } else {
@@ -181,19 +181,14 @@ fn comparison(
     }
   }
 
-  for index, source in sources {
+  for index, source in planted {
     if not matches.has(index) {
-      text.add("{"  (not found)".pad_end(27)}{columns(as_peak(source, strongest), listing)}\n")
+      text.add("{"  (not found)".pad_end(27)}{columns(source, listing)}\n")
     }
   }
 
   count = matches.count(each => each is not none)
   text + "\nFound {count} of {sources.size.with_noun("source", "sources")} {listing.ending}.\n"
-}
-
-// The peak that a perfect map would have.
-fn as_peak(source: Source, strongest: F64) -> Peak {
-  Peak { position: source.position, brightness: source.brightness / strongest }
 }
 
 fn columns(peak: Peak, listing: Listing) -> Text {
