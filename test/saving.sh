@@ -93,9 +93,9 @@ if [ -c /dev/full ]; then
   cmp map.png new/map.png
 fi
 
-# Suspends a slow run after its first snapshot, while the given command takes its folder away and
+# Suspends a slow run that has begun to save, while the given command takes its folder away and
 # another run saves under that name. The other's observation has to stay whole.
-slow='--antennas 4 --snapshots 4 --samples 800000 --sources 1000'
+slow='--antennas 2 --snapshots 3000 --samples 3000000 --lags 16 --sources 1'
 displaced_by() {
   rm -rf run
   "$PROGRAM" $slow --data run > report 2> error &
