@@ -21,6 +21,12 @@ pub Refusal is Shown {
 // Makes the folder if it's missing. If another run is saving there, this waits for it to end.
 pub fn Folder.reserve(path: Path) -> Folder {
   claim if succeeds {
+    any io.Folder.open_or_create(named) returned opened {
+      named == path and identical(opened, result.opened)
+    }
+  }
+
+  claim if succeeds {
     any io.Folder.list_names(listed, below) returned names {
       identical(listed, result.opened)
         and below == ""
