@@ -1,9 +1,9 @@
 # Notes
 
 ## Open questions about the spec
-- With `--progress`, are "those finished so far" meant to be the observation's first snapshots? Threads
-  finish snapshots in no fixed order, so whichever happen to be done would give another table on each
-  run, against rule 2. So the row for 8 is always the map of the first 8, as it is on one thread.
+- Is a folder's name one that a picture's links "lead through"? I took it to mean only the links' own
+  names and the file at their end, since saving can't replace a folder. So a link to
+  counts-007.csv/map.png works, as `--out counts-007.csv/map.png` does.
 
 ## Rules that must always hold
 1. Every count is the one I'd get by comparing the samples singly, at any lag and any length, and
@@ -11,6 +11,7 @@
 2. The counts are the same however many threads ran, and so is everything made from them.
 3. Every pair of antennas is counted once, and every sample that I asked for is taken.
 4. A bright source that stands apart appears where it was planted, to within the array's resolution.
+   Where sidelobes rival sources it's on the map there, but the listed peaks and cleaning may miss it.
 5. A source that's half as bright looks about half as bright, although only signs were kept.
 6. The picture is made from the counts and the array's geometry alone, and never from what was
    planted.
@@ -29,6 +30,7 @@
     folder's name meanwhile.
 16. No link lets a picture replace or create a file that's named like an observation's.
 17. A peak or a detection never stands for a source under a quarter of its own brightness.
+18. A row of `--progress` is for the observation's first snapshots, whichever finish first.
 
 ## Other rules that a user would notice
 - An antenna's samples are for the whole observation, and are split among its short snapshots.
@@ -86,9 +88,10 @@
   an older picture. If saving fails at the end anyway, the whole report is printed, and then the error.
 - A picture named like an observation's files, signs-NNN.txt or counts-NNN.csv, is refused before
   observing, since it could replace one of them or add to them. So is one whose links lead through or
-  end at such a name, whether or not that file exists. The names of folders on the way don't count.
-  The links are checked again as the picture is saved, and a refusal then comes after the report.
-- A run that's refused prints nothing on standard output. It may leave empty `--data` folders.
+  end at such a name, whether or not that file exists. The links are checked again as the picture is
+  saved, and if they've changed to lead there, saving fails.
+- A run that's refused before observing prints nothing on standard output. It may leave empty
+  `--data` folders.
 - The exit code is 2 for a mistake on the command line, which comes first. It's 1 if `--data` or
   `--out` is refused, or if the report, the picture or the data can't be written. It's 101 if
   `--help` can't be, and 102 if memory runs out.

@@ -20,9 +20,16 @@ In the picture, north is up, east is to the left, and a ring marks each planted 
 
 A map's *noise level* is the standard deviation that a pixel would have if every sign were a coin
 toss. A peak under 5 times that is listed as `(too faint to tell from noise)`, and stands for no
-source. Sidelobes are no part of the noise level, so **a sidelobe can still fall on a source by
-chance, and count as finding it.** That's likeliest with few antennas or snapshots, or many sources.
-Noise itself reaches 5 times its level somewhere in about one map of 200, but seldom on a source.
+source. Any other stands for the nearest source within the resolution that isn't yet taken, and has at
+least a quarter of the peak's brightness. Of sources that are equally near it takes the brightest, and
+then the first planted. If there's none, it's `(noise or a sidelobe)`.
+
+- **A sidelobe can still fall on a source by chance, and count as finding it,** since sidelobes are
+  no part of the noise level. That's likeliest with few antennas or snapshots, or many sources.
+- **Where sidelobes rival sources, a bright source can be missed,** as with four antennas in one
+  snapshot. It's on the map where it was planted, but the listed peaks and cleaning may pass it over.
+- **Noise itself reaches 5 times its level** somewhere in about one map of 200, but seldom on a source.
+  It does so more often in the shortest runs: about one map of 50, with 549 samples in one snapshot.
 
 ## Things to try
 
@@ -35,9 +42,22 @@ Noise itself reaches 5 times its level somewhere in about one map of 200, but se
 
 `--plant` takes arcminutes east, arcminutes north and a brightness. `--help` lists every option.
 
-`--data` refuses a folder that already holds an observation, so give each run a folder of its own.
-That and `--out` are checked before observing. If the picture can't be saved after all, as on a full
-disk, you still get the report.
+## Saving
+
+`--data` refuses a folder that already holds an observation, so give each run a folder of its own. A
+run keeps to the folder that it checked. If you rename that, the run goes on saving there. If you
+remove it while there are snapshots to save, the run stops with an error.
+
+`--out` refuses a name like an observation's files, signs-NNN.txt or counts-NNN.csv, and a link that
+leads through or ends at one. Following those links is the only reason that package.stet lets the
+program read anywhere.
+
+Both are checked before observing. If the picture can't be saved after all, as on a full disk, you
+still get the report.
+
+- **Signs under another name aren't protected.** If you move signs-000.txt to kept.txt, nothing can
+  tell that it holds signs, even if you leave a link to it. `--out kept.txt` replaces them.
+- **Printing the report to the picture's own file loses the report,** as in `--out result > result`.
 
 ## Watching the map emerge
 
@@ -160,8 +180,10 @@ Proved:
   of the samples, and the shares add up to the number that was asked for. With `--data`, a run that
   succeeds is proved to take them all. Without it, each run checks at the end that the samples add up.
   That every snapshot gets into the map is only tested.
-- **A peak or a detection under 5 times the noise level is never matched with a source.** Working out
-  that level, finding the peaks, matching the brighter ones and counting the matches are only tested.
+- **A peak or a detection under 5 times the noise level is never matched with a source,** and none is
+  matched with a source under a quarter of its own brightness, where the brightest source is 1. Working
+  out the noise level, finding and scaling the peaks, choosing among the sources that are bright
+  enough and counting the matches are only tested.
 - **No row of progress appears twice, and the last is for the observation's own uncleaned map.** It
   has that map's noise level, and counts the sources from that map's peaks. That the report counts the
   same number, and that the earlier rows have the right noise level and count, are only tested.
@@ -170,9 +192,12 @@ Proved:
 - **Adjusting the detections never makes their fit worse,** by the program's own measure, and never
   adds or drops one. That this measure is the sum of squares, and that adjusting reaches the nearest
   best fit, are only tested.
-- **A run that's refused** for its `--data` or `--out` doesn't observe, save a snapshot or the
-  picture, or print the report. Which runs are refused, and that the checks themselves change no
-  file, are only tested.
+- **A run that's refused** by the first checks of `--data` and `--out` doesn't observe, save a
+  snapshot or the picture, or print the report. Which runs are refused, and that the checks themselves
+  change no file, are only tested.
+- **Signs and counts are saved only through the open folder** that was listed and had no name like an
+  observation's, and never by a path. Which names those are, and that an open folder stays the same one
+  when it's renamed or removed, are only tested.
 - **Once there's a map, the command tries to print,** even if the picture can't be saved. That it
   prints the whole report is only tested.
 
@@ -209,6 +234,10 @@ Only tested:
   digits that were printed. Planting more sources that change no sign changes no detection.
 - **Saving.** An earlier observation is never changed or added to, even by runs that start at once,
   so long as the disk has locks. That's tried on a simulated disk, and by test/saving.sh on a real one.
+  So are renaming and removing the folder, which the simulation does before each file operation.
+- **Links** don't take a picture to a name like an observation's, wherever it is in a chain of up to
+  three, or whenever in the run such a link is made. But checking and saving are separate steps, so a
+  program that keeps changing the links at that very instant could get past the check.
 - **Large runs.** test/sizes.sh gives a minute each to very many sources, antennas, snapshots, lags
   and samples, to cleaning many antennas, snapshots, lags and detections, and to many rows of
   progress. slow/cleaning.sh times the cleaning of full-sized observations.
