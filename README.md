@@ -46,7 +46,8 @@ then the first planted. If there's none, it's `(noise or a sidelobe)`.
 
 `--data` refuses a folder that already holds an observation, so give each run a folder of its own. A
 run keeps to the folder that it checked. If you rename that, the run goes on saving there. If you
-remove it while there are snapshots to save, the run stops with an error.
+remove it while there are snapshots to save, the run stops with an error. On a disk that has no locks,
+don't start two runs in one folder at once.
 
 `--out` refuses a name like an observation's files, signs-NNN.txt or counts-NNN.csv, and a link that
 leads through or ends at one. Following those links is the only reason that package.stet lets the
