@@ -354,6 +354,12 @@ test "a picture is refused just if some name along its chain of links is an obse
   })
 }
 
+// If a link appears at map.png just as a save is looking the name up, the save itself denies it.
+fn is_denied(result: CommandResult) -> Bool {
+  result.stderr.starts_with("skymap: \"map.png")
+    and result.stderr.ends_with("\": access is denied\n")
+}
+
 test "whenever a link to the signs appears at --out, the picture doesn't follow it" with scenarios {
   with_tool(() => {
     undisturbed = run_command("{tiny} --data undisturbed")
@@ -370,11 +376,30 @@ test "whenever a link to the signs appears at --out, the picture doesn't follow 
       expect result.stdout == undisturbed.stdout and files_in("run") == files_in("undisturbed")
     }
 
-    // If the link appears just as a save is looking the name up, the save itself denies it.
-    is_refused = result.stderr == name_refusal("map.png")
-      or (result.stderr.starts_with("skymap: \"map.png")
-        and result.stderr.ends_with("\": access is denied\n"))
+    is_refused = result.stderr == name_refusal("map.png") or is_denied(result)
     expect result == undisturbed or (result.exit_code == 1 and is_refused)
+  })
+}
+
+test "whenever a loop of links appears at --out, the picture is saved or the run says why not"
+    with scenarios {
+  with_tool(() => {
+    undisturbed = run_command(tiny)
+    file_details.make_symlink("map.png", "back")
+    (result, was_saved) = run_meddled_with("--out map.png", each(1..=most_file_operations), () => {
+      is_saved = io.exists("map.png")
+      io.remove("map.png")
+      file_details.make_symlink("back", "map.png")
+      is_saved
+    })
+
+    if was_saved or all_files().has("map.png") {
+      expect result == undisturbed
+    } else {
+      expect result.exit_code == 1 and ["", undisturbed.stdout].has(result.stdout)
+      expect is_denied(result)
+        or result.stderr == "skymap: \"map.png\": the path or the operation is invalid\n"
+    }
   })
 }
 
@@ -429,5 +454,29 @@ test "a mistake on the command line is explained, and exits with 2" with scenari
       expect run_command("{mistake.arguments} {also_refused}")
         == CommandResult { exit_code: 2, stderr: "skymap: {mistake.message} (see --help)\n" }
     }
+  })
+}
+
+test "of several mistakes, the first to be checked is explained, and no file changes"
+    with scenarios {
+  with_tool(() => {
+    write_file("run/signs-000.txt", "+-\n")
+    before = all_files()
+    (arguments, first) = each(
+      ("--antennas 2 --snapshots 1 --samples 516 --lags 16 --clean-limit 3", Mistake.few_samples),
+      ("--sources 1 --plant 0,0,1 --clean-limit 3", Mistake.only_a_limit),
+      ("--sources 0 --noise 0 --clean-limit 3", Mistake.only_a_limit),
+      ("--sources 0 --noise 0 --plant 0,0,1", Mistake.two_skies),
+      ("--sources 1 --plant 0,0,1 --data run", Mistake.two_skies),
+    )
+    expect run_command(arguments)
+      == CommandResult { exit_code: 2, stderr: "skymap: {first.message} (see --help)\n" }
+    expect all_files() == before
+  })
+}
+
+test "--threads has no upper limit" with scenarios {
+  with_tool(() => {
+    expect run_command("{tiny} --threads 9223372036854775807") == run_command(tiny)
   })
 }

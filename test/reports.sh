@@ -27,4 +27,8 @@ match-a-quarter --snapshots 8 --samples 1000000 --noise 5 --plant 1,0,4 --plant 
 match-under-a-quarter --snapshots 8 --samples 1000000 --noise 5 --plant 1,0,4 --plant -1,0,3.6 --plant 0,0,0.99 --seed 3
 match-sidelobe --plant 5,-3,1 --plant -3.02,2.28,1e-9 --progress 64
 final-dot --snapshots 2 --samples 40000 --data new/run/. --out new/run/map.png
+uneven-progress-clean --antennas 5 --snapshots 7 --lags 16 --samples 210003 --noise 10 --plant 8,-6,1 --plant -14,17,0.5 --plant 21,22,0.12 --seed 28 --threads 4 --progress 2 --clean
+empty-sky --antennas 4 --snapshots 3 --samples 30000 --sources 0 --seed 5
+shortest --antennas 7 --snapshots 1 --samples 517 --lags 16 --noise 0 --plant 10,-5,1
+help --help
 END

@@ -47,6 +47,7 @@ refused nowhere/map.png $long --out nowhere/map.png --data unused
 refused alone $long --out alone
 refused both $long --out both --data both
 refused alone/signs-000.txt $long --out alone/signs-000.txt
+refused 'already holds an observation' $long --data alone --out nowhere/map.png
 
 # Links can't get a picture onto an observation's name, whether or not that file is there yet.
 reserved="that name is for an observation's signs or counts"
@@ -66,6 +67,12 @@ test -s new/map.png
 mkdir counts-007.csv && ln -s counts-007.csv/map.png linked.png
 "$PROGRAM" --samples 100000 --snapshots 4 --seed 2 --out linked.png > report
 cmp counts-007.csv/map.png new/map.png
+rm counts-007.csv/map.png && echo mine > counts-007.csv/notes.txt
+"$PROGRAM" --antennas 6 --snapshots 4 --samples 80000 --noise 2 --sources 2 --seed 3 \
+  --out counts-007.csv/map.png > report
+diff "$reports/counts-folder.txt" report
+test -s counts-007.csv/map.png
+test "$(cat counts-007.csv/notes.txt)" = mine
 "$PROGRAM" --samples 100000 --snapshots 4 --seed 2 --out /dev/fd/3 3> opened.png > report
 cmp opened.png new/map.png
 "$PROGRAM" --samples 100000 --snapshots 4 --seed 2 --out /dev/stdout | cat > piped
