@@ -2,14 +2,10 @@
 # A seed's output doesn't change. Each line has a checksum of the signs, counts and picture that the
 # first version wrote, a checksum of the whole report, and the options.
 set -eu
-
-checksum() { cat "$@" | cksum | cut -d ' ' -f 1; }
+. "$(dirname "$0")/helpers.sh"
 
 while read -r files report options; do
-  rm -rf out && mkdir -p out/data && touch out/data/empty
-  "$PROGRAM" $options --out out/map.png > out/report
-  [ "$(checksum out/data/* out/map.png)" = "$files" ] || { echo "a file changed: $options"; exit 1; }
-  [ "$(checksum out/report)" = "$report" ] || { echo "the report changed: $options"; exit 1; }
+  expect_checksums "$files" "$report" $options
 done <<END
 1523041916 1215161775 --samples 1000000 --snapshots 5 --seed 2 --data out/data
 2377727610 3531739673 --antennas 2 --samples 517 --snapshots 1 --lags 16 --data out/data

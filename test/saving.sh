@@ -1,124 +1,185 @@
 #!/bin/sh
 # Tries where the built program will and won't save, on a real disk.
 set -eu
+. "$(dirname "$0")/helpers.sh"
 
 reports=$(dirname "$0")/reports
-mkdir work && cd work
+
+# The usual run, whose report is $usual_report.
+usual='--samples 100000 --snapshots 4 --seed 2'
+usual_report=$reports/new-folder.txt
+
+small='--antennas 4 --samples 100000 --snapshots 8'
+tiny='--snapshots 2 --samples 4000'
+
+# This many samples would take minutes, so only a refusal before observing comes in time.
+long='--samples 20000000000'
+
+# This run saves so many snapshots that there's time to suspend it among them.
+slow='--antennas 2 --snapshots 3000 --samples 3000000 --lags 16 --sources 1'
+
+occupied='already holds an observation'
+reserved="that name is for an observation's signs or counts"
 
 files() { find . -type f -exec cksum {} + | sort; }
 
-# Takes some words of the message, and then the options.
+# Takes some words of the message, and then the options. What the run prints is kept outside the
+# scene's folder, in which no file may change.
 refused() {
   message=$1 && shift
   before=$(files) status=0
   timeout 20 "$PROGRAM" "$@" > ../stdout 2> ../stderr || status=$?
   if [ $status != 1 ] || [ -s ../stdout ] || ! grep -qF "$message" ../stderr; then
-    echo "exit code $status: $*"; cat ../stdout ../stderr; exit 1
+    cat ../stdout ../stderr
+    fail "exit code $status: $*"
   fi
-  [ "$(files)" = "$before" ] || { echo "a file changed: $*"; exit 1; }
+  [ "$(files)" = "$before" ] || fail "a file changed: $*"
 }
 
-mkdir -p run/old
-echo 'my notes' > run/notes.txt
-echo mine > run/counts-all.csv
-echo +- > run/old/signs-000.txt
-"$PROGRAM" --samples 100000 --snapshots 8 --data run > report
-diff "$reports/other-files.txt" report
-refused 'already holds an observation' --samples 100000 --snapshots 4 --seed 2 --data run
+# Makes the usual run with these options too, and checks its report.
+run_usual() {
+  "$PROGRAM" $usual "$@" > report
+  diff "$usual_report" report
+}
 
-rm -r run && mkdir run
-echo first,second,lag,compared,disagreed > run/counts-1000.csv
-refused 'already holds an observation' --samples 100000 --snapshots 4 --data run
+other_files_are_no_observation() {
+  mkdir -p run/old
+  echo 'my notes' > run/notes.txt
+  echo mine > run/counts-all.csv
+  echo +- > run/old/signs-000.txt
+  "$PROGRAM" --samples 100000 --snapshots 8 --data run > report
+  diff "$reports/other-files.txt" report
+  refused "$occupied" $usual --data run
+}
 
-# Of several runs at once, one saves its whole sky, and the others save nothing.
-small='--antennas 4 --samples 100000 --snapshots 8'
-for seed in 1 2 3 4; do
-  ("$PROGRAM" $small --seed $seed --data shared > /dev/null 2>> losers && echo $seed >> winner) &
-done
-wait
-test "$(grep -c 'already holds an observation' losers)" = 3
-"$PROGRAM" $small --seed "$(cat winner)" --data alone > /dev/null
-diff -r alone shared
+one_file_is_an_observation() {
+  mkdir run
+  echo first,second,lag,compared,disagreed > run/counts-1000.csv
+  refused "$occupied" $usual --data run
+}
 
-# This many samples would take minutes, so only a refusal before observing comes in time.
-long='--samples 20000000000'
-refused nowhere/map.png $long --out nowhere/map.png
-refused nowhere/map.png $long --out nowhere/map.png --data unused
-refused alone $long --out alone
-refused both $long --out both --data both
-refused alone/signs-000.txt $long --out alone/signs-000.txt
-refused 'already holds an observation' $long --data alone --out nowhere/map.png
+of_runs_at_once_just_one_saves() {
+  for seed in 1 2 3 4; do
+    ("$PROGRAM" $small --seed $seed --data shared > /dev/null 2>> losers && echo $seed >> winner) &
+  done
+  wait
+  test "$(grep -c "$occupied" losers)" = 3
+  "$PROGRAM" $small --seed "$(cat winner)" --data alone > /dev/null
+  diff -r alone shared
+}
 
-# Links can't get a picture onto an observation's name, whether or not that file is there yet.
-reserved="that name is for an observation's signs or counts"
-ln -s obs/signs-000.txt early.png
-refused "$reserved" --snapshots 2 --samples 4000 --data obs --out early.png
-"$PROGRAM" --snapshots 2 --samples 4000 --data obs > report
-mv obs/signs-000.txt kept.txt && ln -s ../kept.txt obs/signs-000.txt
-refused "$reserved" --snapshots 2 --samples 4000 --out obs/signs-000.txt
-refused "$reserved" $long --out early.png
-refused "$reserved" $long --out /dev/fd/3 3>> obs/signs-001.txt
+a_picture_with_no_place_is_refused_at_once() {
+  "$PROGRAM" $tiny --data earlier > /dev/null
+  refused nowhere/map.png $long --out nowhere/map.png
+  refused nowhere/map.png $long --out nowhere/map.png --data unused
+  refused earlier $long --out earlier
+  refused both $long --out both --data both
+  refused "earlier/signs-000.txt\": $reserved" $long --out earlier/signs-000.txt
 
-"$PROGRAM" --samples 100000 --snapshots 4 --seed 2 --data new/run --out new/map.png > report
-diff "$reports/new-folder.txt" report
-test -s new/map.png
+  # The folder is checked before the picture.
+  refused "$occupied" $long --out nowhere/map.png --data earlier
+}
 
-# Other links are followed: into a folder of any name, and to an open file or a pipe.
-mkdir counts-007.csv && ln -s counts-007.csv/map.png linked.png
-"$PROGRAM" --samples 100000 --snapshots 4 --seed 2 --out linked.png > report
-cmp counts-007.csv/map.png new/map.png
-rm counts-007.csv/map.png && echo mine > counts-007.csv/notes.txt
-"$PROGRAM" --antennas 6 --snapshots 4 --samples 80000 --noise 2 --sources 2 --seed 3 \
-  --out counts-007.csv/map.png > report
-diff "$reports/counts-folder.txt" report
-test -s counts-007.csv/map.png
-test "$(cat counts-007.csv/notes.txt)" = mine
-"$PROGRAM" --samples 100000 --snapshots 4 --seed 2 --out /dev/fd/3 3> opened.png > report
-cmp opened.png new/map.png
-"$PROGRAM" --samples 100000 --snapshots 4 --seed 2 --out /dev/stdout | cat > piped
-cat new/map.png report | cmp - piped
+# That holds whether or not the file is there yet.
+links_to_an_observations_name_are_refused() {
+  ln -s obs/signs-000.txt early.png
+  refused "$reserved" $tiny --data obs --out early.png
+  "$PROGRAM" $tiny --data obs > /dev/null
+  mv obs/signs-000.txt kept.txt && ln -s ../kept.txt obs/signs-000.txt
+  refused "$reserved" $tiny --out obs/signs-000.txt
+  refused "$reserved" $long --out early.png
+  refused "$reserved" $long --out /dev/fd/3 3>> obs/signs-001.txt
+}
 
-mkdir mine && echo 'my notes' > mine/notes.txt
-"$PROGRAM" --samples 100000 --snapshots 4 --seed 2 --data mine/. | diff "$reports/new-folder.txt" -
-diff -r -x notes.txt new/run mine
-refused 'already holds an observation' --samples 100000 --snapshots 4 --data mine/.
-"$PROGRAM" --samples 100000 --snapshots 4 --seed 2 --data newer/run/. --out newer/run/map.png > report
-diff -r -x map.png new/run newer/run
-cmp new/map.png newer/run/map.png
+# They can lead into a folder of any name, and to an open file or a pipe.
+other_links_are_followed() {
+  run_usual --out expected.png
+  mkdir counts-007.csv && ln -s counts-007.csv/map.png linked.png
+  run_usual --out linked.png
+  cmp expected.png counts-007.csv/map.png
+  run_usual --out /dev/fd/3 3> opened.png
+  cmp expected.png opened.png
+  "$PROGRAM" $usual --out /dev/stdout | cat > piped
+  cat expected.png "$usual_report" | cmp - piped
+}
 
-# A picture that fails at the end doesn't cost the report, or the other way round.
-if [ -c /dev/full ]; then
-  status=0
-  "$PROGRAM" --samples 100000 --snapshots 4 --seed 2 --out /dev/full > report 2> error || status=$?
+a_picture_can_go_in_a_folder_of_any_name() {
+  mkdir counts-007.csv && echo mine > counts-007.csv/notes.txt
+  "$PROGRAM" --antennas 6 --snapshots 4 --samples 80000 --noise 2 --sources 2 --seed 3 \
+    --out counts-007.csv/map.png > report
+  diff "$reports/counts-folder.txt" report
+  test -s counts-007.csv/map.png
+  test "$(cat counts-007.csv/notes.txt)" = mine
+}
+
+a_picture_can_go_in_a_folder_that_data_makes() {
+  run_usual --out expected.png
+  run_usual --data new/run --out new/map.png
+  test -s new/map.png
+  cmp expected.png new/map.png
+}
+
+a_final_dot_makes_no_difference() {
+  run_usual --data plain --out expected.png
+  mkdir mine && echo 'my notes' > mine/notes.txt
+  run_usual --data mine/.
+  diff -r -x notes.txt plain mine
+  refused "$occupied" $small --data mine/.
+  run_usual --data new/run/. --out new/run/map.png
+  diff -r -x map.png plain new/run
+  cmp expected.png new/run/map.png
+}
+
+a_full_disk_costs_just_the_picture_or_the_report() {
+  [ -c /dev/full ] || return 0
+  status=0 && "$PROGRAM" $usual --out /dev/full > report 2> error || status=$?
   test $status = 1
   grep -q 'the disk is full' error
-  diff "$reports/new-folder.txt" report
+  diff "$usual_report" report
 
-  status=0
-  "$PROGRAM" --samples 100000 --snapshots 4 --seed 2 --out map.png > /dev/full 2> error || status=$?
+  run_usual --out expected.png
+  status=0 && "$PROGRAM" $usual --out map.png > /dev/full 2> error || status=$?
   test $status = 1
-  cmp map.png new/map.png
-fi
+  cmp expected.png map.png
+}
 
-# Suspends a slow run that has begun to save, while the given command takes its folder away and
-# another run saves under that name. The other's observation has to stay whole.
-slow='--antennas 2 --snapshots 3000 --samples 3000000 --lags 16 --sources 1'
-displaced_by() {
-  rm -rf run
+# Takes an exit code, and then a command. Suspends a slow run that has begun to save in run/, while
+# the command takes that folder away and another run saves under its name. The other's observation
+# has to stay whole, and the slow run has to end with that code. It leaves its `report` and `error`.
+displace_slow_run() {
+  expected_status=$1 && shift
+  "$PROGRAM" $small --data alone > /dev/null
   "$PROGRAM" $slow --data run > report 2> error &
   until [ -e run/counts-000.csv ]; do kill -0 $! && sleep 0.01; done
   kill -STOP $!
-  "$@" && "$PROGRAM" $small --seed "$(cat winner)" --data run > /dev/null || :
+  "$@" && "$PROGRAM" $small --data run > /dev/null || :  # The slow run is resumed in any case.
   kill -CONT $!
   status=0 && wait $! || status=$?
   diff -rq alone run
+  test $status = "$expected_status"
 }
 
-displaced_by rm -r run
-test $status = 1
-test "$(cat report error)" = 'skymap: "run": no such file or folder'
+a_run_stops_if_its_folder_is_removed() {
+  displace_slow_run 1 rm -r run
+  test "$(cat report error)" = 'skymap: "run": no such file or folder'
+}
 
-displaced_by mv run renamed
-test $status = 0
-"$PROGRAM" $slow --data undisturbed | diff - report
-diff -rq undisturbed renamed
+a_run_follows_its_folder_if_it_is_renamed() {
+  displace_slow_run 0 mv run renamed
+  "$PROGRAM" $slow --data undisturbed | diff - report
+  diff -rq undisturbed renamed
+}
+
+run_scenes \
+  other_files_are_no_observation \
+  one_file_is_an_observation \
+  of_runs_at_once_just_one_saves \
+  a_picture_with_no_place_is_refused_at_once \
+  links_to_an_observations_name_are_refused \
+  other_links_are_followed \
+  a_picture_can_go_in_a_folder_of_any_name \
+  a_picture_can_go_in_a_folder_that_data_makes \
+  a_final_dot_makes_no_difference \
+  a_full_disk_costs_just_the_picture_or_the_report \
+  a_run_stops_if_its_folder_is_removed \
+  a_run_follows_its_folder_if_it_is_renamed
