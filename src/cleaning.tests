@@ -1,5 +1,6 @@
 import random
 import ./ideal { plain_subtracted, point, spectra_of }
+import ./imaging { image_drawn_by }
 
 const buried = [point(5.1, -3.37, 1.0), point(-15.0, 12.0, 0.03), point(20.0, 20.0, 0.01)]
 
@@ -76,7 +77,7 @@ test "cleaning keeps to its limit, and gives a true reason" (trial: Trial) {
 test "the cleaned map is the leftover and a Gaussian for each detection, scaled by the brightest" {
   cleaned = Cleaning {
     detections: [point(20.0, 0.0, 0.5), point(-9.0, 7.0, 2.0), point(0.0, -20.0, 0.5)],
-    leftover: Image.drawn_by(1, noise_level: 4.0, _ => 2.0),
+    leftover: image_drawn_by(1, noise_level: 4.0, _ => 2.0),
     gain: 100.0,
     stop: :limit,
   }.restored(4.0)

@@ -14,21 +14,6 @@ pub type Image {
   pub readonly pixels: List<F64>,
 }
 
-pub fn Image.new(scale: PixelsPerArcminute) -> Image { Image.drawn_by(scale, _ => 0.0) }
-
-pub fn Image.drawn_by(
-  scale: PixelsPerArcminute,
-  noise_level: F64 = 0.0,
-  brightness: fn(Position) -> F64,
-) -> Image {
-  grid = Image { scale, noise_level, pixels: [] }
-  Image.filled_by(
-    scale,
-    noise_level,
-    (row, column) => brightness(grid.position(F64(row), F64(column))),
-  )
-}
-
 // `brightness` takes a row and a column. If there's a `spare` image, its memory is used again.
 pub fn Image.filled_by(
   scale: PixelsPerArcminute,

@@ -1,9 +1,6 @@
 import math { tau }
+import ./sky { source_at }
 import ./telescope { Position }
-
-fn source_at(east: F64, north: F64, brightness: F64) -> Source {
-  Source { position: Position { east, north }, brightness }
-}
 
 fn small_plan(noise: Noise, seed: u64, antennas: Size = 8) -> Plan {
   Plan { telescope: Telescope.new(antennas), samples: 24_001, snapshots: 8, lags: 24, noise, seed }

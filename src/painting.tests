@@ -1,6 +1,7 @@
 import math { tau }
 import random
 import vectors { Vec3 }
+import ./imaging { dark_image, image_drawn_by }
 
 const frequencies = [0.1, 0.25, 0.4]
 
@@ -55,7 +56,7 @@ test "every pixel is close to the direct Fourier sum" {
   }
 
   image = painted(1, frequencies, measurements)
-  expected = Image.drawn_by(1, position => plain_brightness(measurements, position))
+  expected = image_drawn_by(1, position => plain_brightness(measurements, position))
   for i, pixel in image.pixels { expect pixel.is_near(expected.pixels[i], 12.0 * 0.0055) }
 }
 
@@ -71,7 +72,7 @@ fn plain_painted(scale: PixelsPerArcminute, band: [F64], measurements: [Measurem
     sum
   }))
 
-  Image.drawn_by(scale, position => {
+  image_drawn_by(scale, position => {
     var sum = 0.0
     for i, measurement in measurements {
       step =
@@ -143,5 +144,5 @@ test "a total that absorbs another is exactly the total of all their canvases" (
 
   earlier.absorb(edit later)
   expect earlier.canvases == 5 and painter.image(earlier) == painter.image(whole)
-  expect later.canvases == 0 and painter.image(later) == Image.new(1)
+  expect later.canvases == 0 and painter.image(later) == dark_image(1)
 }

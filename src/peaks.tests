@@ -1,13 +1,12 @@
-fn source_at(east: F64, north: F64, brightness: F64 = 1.0) -> Source {
-  Source { position: Position { east, north }, brightness }
-}
+import ./imaging { dark_image, image_drawn_by }
+import ./sky { source_at }
 
 fn peak_at(east: F64, brightness: F64 = 1.0) -> Peak {
   Peak { position: Position { east, north: 0.0 }, brightness }
 }
 
 fn blurred(sources: [Source]) -> Image {
-  Image.drawn_by(1, position => {
+  image_drawn_by(1, position => {
     var sum = 0.0
     for source in sources {
       sum += source.brightness * max(0.0, 1.0 - position.distance_to(source.position).powi(2) / 9.0)
@@ -30,7 +29,7 @@ test "a source midway between four pixels makes one peak" {
     == [Position { east: 0.5, north: 0.5 }]
 }
 
-test "a dark map has no peaks" { expect find(Image.new(1), 9).is_empty() }
+test "a dark map has no peaks" { expect find(dark_image(1), 9).is_empty() }
 
 test "a peak is matched with the nearest source within the resolution" {
   sources = [source_at(0.0, 0.0), source_at(1.0, 0.0), source_at(20.0, 0.0)]
@@ -63,7 +62,7 @@ test "a source is found only by a listed peak that stands above the noise" {
 
 test "of the brightest pixels, the first in reading order is taken, even on the edge" {
   tied = [(-32.0, 5.0), (9.0, 4.0), (32.0, -32.0)]
-  image = Image.drawn_by(2, at => if tied.has((at.east, at.north)) { -1.0 } else { -2.0 })
+  image = image_drawn_by(2, at => if tied.has((at.east, at.north)) { -1.0 } else { -2.0 })
   expect brightest_pixel(image)
     == Peak { position: Position { east: -32.0, north: 5.0 }, brightness: -1.0 }
 }

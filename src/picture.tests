@@ -1,5 +1,7 @@
+import ./imaging { image_drawn_by }
 import ./peaks { Peak }
-import ./telescope { Position }
+import ./sky { source_at }
+import ./telescope
 
 // The plain version, which works out each pixel by itself.
 fn plain_pixels(image: Image, sources: [Source]) -> List<u8> {
@@ -28,15 +30,17 @@ test "the pixels are the plain version's, even where a ring crosses the edge" (
   north: i8,
 ) {
   image =
-    Image.drawn_by(1, position => (position.east * position.north / F64(Int(east) + 200)).sin())
-  sources = [(F64(east) / 4.3, F64(north) / 4.3), (30.0, -30.0), (-30.0, 0.0)].map(
-    ((x, y)) => Source { position: Position { east: x, north: y }, brightness: 1.0 }
-  )
+    image_drawn_by(1, position => (position.east * position.north / F64(Int(east) + 200)).sin())
+  sources = [
+    source_at(F64(east) / 4.3, F64(north) / 4.3),
+    source_at(30.0, -30.0),
+    source_at(-30.0, 0.0),
+  ]
   expect pixels(image, sources) == plain_pixels(image, sources)
 }
 
 test "zooming blends between the map's pixels, right to the edge" {
-  image = Image.drawn_by(1, position => 3.0 * position.east + 300.0 * position.north)
+  image = image_drawn_by(1, position => 3.0 * position.east + 300.0 * position.north)
   (y, x) = (each(0, 1, 95, 192), each(0, 2, 192))
   expect zoomed_line(image, y)[x].is_near(F64(96 - x) + 100.0 * F64(96 - y), 1e-9)
 }

@@ -1,5 +1,6 @@
 import vectors { Vec3 }
 import ./signs { Signs }
+import ./sky { source_at }
 import ./telescope { Position, Telescope, field_center }
 
 const one_source = [Source { position: field_center, brightness: 1.0 }]
@@ -167,8 +168,7 @@ test "any number of crews hear the same signs" (
 
 test "sources in opposite corners fit in one kernel, at the array's furthest antennas" {
   places = [-176.9, 176.9].map(x => Vec3 { x, y: x, z: 0.0 })
-  sources =
-    [-30.0, 30.0].map(east => Source { position: Position { east, north: east }, brightness: 1.0 })
+  sources = [source_at(-30.0, -30.0), source_at(30.0, 30.0)]
   expect_signs_of(
     plain_voltages(places, sources, 1.0, 600, 6),
     listen(places, sources, 1.0, 600, 6),

@@ -1,12 +1,14 @@
 import random
 import vectors { Vec3 }
 import ./correlator { Count }
+import ./imaging { image_drawn_by }
 import ./observation { PairCounts }
 import ./signs { Signs }
+import ./sky { source_at }
 import ./telescope { Pair, Position }
 
 fn spot_at(east: F64, north: F64) -> Image {
-  Image.drawn_by(4, position => if position == (Position { east, north }) { 1.0 } else { -0.1 })
+  image_drawn_by(4, position => if position == (Position { east, north }) { 1.0 } else { -0.1 })
 }
 
 fn snapshot_of(disagreed: fn(Int) -> Size) -> Snapshot {
@@ -118,10 +120,7 @@ test "a spot on any pixel is drawn in exactly one character" {
 }
 
 test "the findings own up to a source that wasn't found" {
-  sources = [
-    Source { position: Position { east: 9.0, north: 9.0 }, brightness: 1.0 },
-    Source { position: Position { east: -3.0, north: 4.5 }, brightness: 4.0 },
-  ]
+  sources = [source_at(9.0, 9.0, 1.0), source_at(-3.0, 4.5, 4.0)]
   expect findings(spot_at(-3.0, 4.0), sources, 2.0) == """
     The brightest peaks        What was planted
        east   north  bright       east   north  bright   off by
@@ -134,7 +133,7 @@ test "the findings own up to a source that wasn't found" {
 }
 
 test "a faint peak is listed as such, even where a source was planted" {
-  image = Image.drawn_by(1, noise_level: 0.125, position => {
+  image = image_drawn_by(1, noise_level: 0.125, position => {
     if position.north == 0.0 and [4.0, 6.0, 8.0].has(position.east) {
       position.east / 8.0
     } else {
@@ -142,8 +141,7 @@ test "a faint peak is listed as such, even where a source was planted" {
     }
   })
 
-  sources =
-    [8.0, 4.0].map(east => Source { position: Position { east, north: 0.0 }, brightness: east })
+  sources = [source_at(8.0, 0.0, 8.0), source_at(4.0, 0.0, 4.0)]
   expect findings(image, sources, 1.0) == """
     The brightest peaks        What was planted
        east   north  bright       east   north  bright   off by
@@ -159,18 +157,14 @@ test "a faint peak is listed as such, even where a source was planted" {
 
 test "every detection is listed and labeled as a peak is, with three decimals" {
   cleaned = CleanedMap {
-    image: Image.drawn_by(1, noise_level: 0.002, _ => 0.0),
+    image: image_drawn_by(1, noise_level: 0.002, _ => 0.0),
     detections: [(8.0, 1.0), (8.5, 0.0126), (-4.0, 0.0099), (-0.001, 0.0)].map(
       ((east, brightness)) => Peak { position: Position { east, north: 0.0 }, brightness }
     ),
     stop: :floor,
   }
 
-  sources = [(8.0, 4.0), (-4.0, 0.05)].map(((east, brightness)) => Source {
-    position: Position { east, north: 0.0 },
-    brightness,
-  })
-
+  sources = [source_at(8.0, 0.0, 4.0), source_at(-4.0, 0.0, 0.05)]
   text = after_cleaning(cleaned, sources, 1.0)
   expect text.starts_with(
     "Cleaning made 4 detections, and stopped at the floor.\nThe noise level is 0.0020.\n\n      +-"
@@ -201,8 +195,8 @@ test "a position has a minus sign only if it doesn't print as zero" {
     (-10.0, "-10.00"),
   )
   place = Position { east: offset, north: offset }
-  image = Image.drawn_by(1, position => 1.0 - position.distance_to(place).powi(2) / 1e4)
-  text = findings(image, [Source { position: place, brightness: 1.0 }; 2], 2.0)
+  image = image_drawn_by(1, position => 1.0 - position.distance_to(place).powi(2) / 1e4)
+  text = findings(image, [source_at(offset, offset); 2], 2.0)
   expect not text.contains("-0.00")
   expect text.lines()[2].words().list()[3..5] == [expected; 2]
   expect text.lines()[3].words().list()[2..4] == [expected; 2]

@@ -1,3 +1,7 @@
+pub fn source_at(east: F64, north: F64, brightness: F64 = 1.0) -> Source {
+  Source { position: Position { east, north }, brightness }
+}
+
 fn invented(count: Size, seed: Int) -> List<Source> {
   var rng = random.new(seed)
   invent(count, edit rng)
