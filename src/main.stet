@@ -12,12 +12,11 @@ import ./receivers { Noise }
 import ./report
 import ./sky { Source }
 import ./telescope { AntennaCount, Telescope, longest_delay }
+import ./threading { ThreadCount }
 
 const default_sources = 5
 const default_clean_limit = 50
 const pixels_per_arcminute = 4
-
-type ThreadCount = Int where it >= 1
 
 // Simulates a radio telescope array that keeps one bit of each sample, and maps the sky with it.
 data Options {

@@ -15,9 +15,9 @@ import ./spectrum { Spectrometer }
 import ./telescope {
   Pair, SkyVector, Telescope, delay, field_center, hours_observed, longest_delay,
 }
+import ./threading { ThreadCount }
 
 pub type SnapshotCount = Int where it >= 1
-pub type ThreadCount = Size where it >= 1
 
 // A source in a corner of the field is over 6 lags from the middle one, so fewer would miss it.
 pub type LagCount = Int where it >= 16

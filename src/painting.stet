@@ -14,6 +14,7 @@ import cpu/simd512
 import ./imaging { Image, PixelsPerArcminute, half_width }
 import ./spectrum { Complex }
 import ./telescope { Position, SkyVector, delay, field_center, longest_delay, oscillator }
+import ./threading { ThreadCount }
 
 // Stripes are tabulated at this many steps to a sample of delay, which is about 32 to a stripe.
 const steps_per_sample = 90.0
@@ -173,11 +174,11 @@ pub fn Total.absorb(edit self, edit other: Total) {
 pub fn Painter.paint(
   self,
   edit canvas: Canvas,
-  threads: Size,
+  threads: ThreadCount,
   pairs: Size,
   measure: pure fn(Size) -> Measurement,
 ) {
-  require threads > 0, canvas.rows.size == @side
+  require canvas.rows.size == @side
 
   canvas.rows.parallel_chunks(@side.ceil_div(threads), (start, edit band) => {
     var all_stripes = List.filled(min(pairs_at_once, pairs), Stripes {})

@@ -32,7 +32,7 @@ fn painted(
   scale: PixelsPerArcminute,
   band: [F64],
   measurements: [Measurement],
-  threads: Size = 1,
+  threads: ThreadCount = 1,
 ) -> Image {
   painter = Painter.new(scale, band)
   var canvas = painter.blank_canvas()

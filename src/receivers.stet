@@ -17,6 +17,7 @@ import ./normals { Normals, Scratch }
 import ./signs { straddle, word_bits }
 import ./sky { Source }
 import ./telescope { SkyVector, band_center, delay, longest_delay, oscillator }
+import ./threading { ThreadCount }
 import ./ziggurat { point_error }
 
 const taps = 32
@@ -30,9 +31,6 @@ const margin = longest_delay / 2 + taps
 const block_words = block_samples / word_bits
 
 pub type Noise = F64 where it >= 0.0 and it.is_finite(), "must be a number that's 0 or more"
-
-// How many threads can work on one snapshot.
-pub type CrewCount = Size where it >= 1
 
 // The way from one source to one antenna. Sample t is the weighted sum of the wave's voltages from
 // `start + t` on.
@@ -76,7 +74,7 @@ pub fn Listener.new(
   sources: [Source],
   noise: Noise,
   seed: u64,
-  crews: CrewCount,
+  threads: ThreadCount,
 ) -> Listener {
   claim result.recorded.size == places.size and every words in result.recorded { words.size == 0 }
 
@@ -89,7 +87,7 @@ pub fn Listener.new(
     waves: List.filled_by(sources.size, i => Normals.new(random.stream(seed, i))),
     blocks: List.filled(sources.size, Block.new()),
     receivers: [],
-    crews: List.filled(min(crews, max(places.size, 1)), Crew {
+    crews: List.filled(min(threads, max(places.size, 1)), Crew {
       mixes: [Block.new(); 2],
       scratch: Scratch.new(),
     }),

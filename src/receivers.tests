@@ -11,7 +11,7 @@ fn listen(
   noise: Noise,
   samples: Size,
   seed: u64,
-  crews: CrewCount = 1,
+  crews: ThreadCount = 1,
 ) -> List<Signs> {
   var listener = Listener.new(places, sources, noise, seed, crews)
   listener.hear_samples(samples)
