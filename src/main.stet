@@ -5,9 +5,10 @@ import io
 import random
 import ./cleaning
 import ./data_files
-import ./observation { LagCount, Plan, Snapshot, SnapshotCount }
+import ./observation { Snapshot }
 import ./picture
 import ./picture_file
+import ./plan { LagCount, Plan, SnapshotCount, is_long_enough }
 import ./receivers { Noise }
 import ./report
 import ./sky { Source }
@@ -41,7 +42,7 @@ Options is cli.Cli {
 }
 
 fn Options.plan(self) -> Plan {
-  if not observation.is_long_enough(@samples, @snapshots, @lags) {
+  if not is_long_enough(@samples, @snapshots, @lags) {
     fail cli.invalid(
       "skymap",
       "--samples must give each snapshot at least {longest_delay} more samples than there are lags",

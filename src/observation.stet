@@ -7,34 +7,14 @@ import ./correlator { Comparison, Correlator, Count, Lags, Tally }
 import ./imaging { Image, PixelsPerArcminute }
 import ./painting { Canvas, Measurement, Painter, Total }
 import ./peaks
-import ./receivers { Listener, Noise }
+import ./plan { LagCount, Plan, SnapshotCount, shares_add_up }
+import ./receivers { Listener }
 import ./signs { Signs, Stream, word_bits }
 import ./sky { Source }
 import ./spectra { Spectra }
 import ./spectrum { Spectrometer }
-import ./telescope {
-  Pair, SkyVector, Telescope, delay, field_center, hours_observed, longest_delay,
-}
+import ./telescope { Pair, SkyVector, delay, field_center, hours_observed, longest_delay }
 import ./threading { ThreadCount }
-
-pub type SnapshotCount = Int where it >= 1
-
-// A source in a corner of the field is over 6 lags from the middle one, so fewer would miss it.
-pub type LagCount = Int where it >= 16
-
-// `samples` is for each antenna, over all of the snapshots. Keeping the spectra takes memory for
-// each pair in each snapshot. `progress_every` is how many snapshots to add between rows of
-// progress.
-pub data Plan {
-  telescope: Telescope,
-  samples: Size,
-  snapshots: SnapshotCount,
-  lags: LagCount,
-  noise: Noise,
-  seed: u64,
-  keeps_spectra: Bool = false,
-  progress_every: SnapshotCount? = none,
-} where is_long_enough(samples, snapshots, lags)
 
 // The map is scaled so that its brightest pixel is 1. There are spectra and rows of progress if the
 // plan asks for them.
@@ -83,11 +63,6 @@ pub spec fn has_each_pair_once(pairs: [Pair], antennas: Int) -> Bool {
     and every i in 0..pairs.size {
       every j in i + 1..pairs.size { pairs[i] != pairs[j] }
     }
-}
-
-// Whether every pair has samples to compare at every lag, however far apart its antennas are.
-pub fn is_long_enough(samples: Size, snapshots: SnapshotCount, lags: LagCount) -> Bool {
-  samples / snapshots - longest_delay >= lags
 }
 
 // The threads share one snapshot at a time, and `inspect` sees all of its signs and counts.
@@ -372,21 +347,6 @@ fn Observer.finish(self, take results: Results) -> Observation {
   image.normalize()
   progress = @plan.progress_every.map(_ => earlier_rows + [@progress_row(@plan.snapshots, image)])
   Observation { image, spectra: kept, progress }
-}
-
-fn Plan.samples_in(self, snapshot: Int) -> Int { share(@samples, @snapshots, snapshot) }
-
-// Returns how many of the samples one snapshot takes. The earlier ones take what's left over.
-fn share(samples: Size, snapshots: SnapshotCount, index: Int) -> Int {
-  claim samples / snapshots <= result <= samples / snapshots + 1
-
-  samples / snapshots + Int(index < samples % snapshots)
-}
-
-pub proof fn shares_add_up(samples: Size, snapshots: SnapshotCount) {
-  claim range_list(0, snapshots).sum(index => share(samples, snapshots, index)) == samples
-
-  first_shares(samples, snapshots, snapshots)
 }
 
 // The lags follow the field across the sky: the middle one is the delay of the field's center.

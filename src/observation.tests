@@ -1,6 +1,8 @@
 import math { tau }
+import ./plan { is_long_enough }
+import ./receivers { Noise }
 import ./sky { source_at }
-import ./telescope { Position }
+import ./telescope { Position, Telescope }
 
 fn small_plan(noise: Noise, seed: u64, antennas: Size = 8) -> Plan {
   Plan { telescope: Telescope.new(antennas), samples: 24_001, snapshots: 8, lags: 24, noise, seed }

@@ -1,8 +1,9 @@
 // The text that the command prints.
 import ./cleaning { CleanedMap }
 import ./imaging { Image, half_width }
-import ./observation { Plan, ProgressRow, Snapshot }
+import ./observation { ProgressRow, Snapshot }
 import ./peaks { Peak }
+import ./plan { Plan }
 import ./sky { Source }
 import ./spectrum
 

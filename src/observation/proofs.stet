@@ -1,14 +1,6 @@
 // The observation's lemmas.
 part of observation
 
-proof fn first_shares(samples: Size, snapshots: SnapshotCount, count: Int) {
-  require count >= 0
-  claim range_list(0, count).sum(index => share(samples, snapshots, index))
-    == count * (samples / snapshots) + min(count, samples % snapshots)
-
-  if count > 0 { first_shares(samples, snapshots, count - 1) }
-}
-
 proof fn same_comparisons_same_pairs(tallies: [Tally], comparisons: [Comparison], antennas: Int) {
   require is_permutation(tallies.map(tally => tally.comparison), comparisons)
   require has_each_pair_once(comparisons.map(each => pair_of(each)), antennas)
