@@ -1,5 +1,5 @@
 // Runs a whole observation: for each snapshot it listens, correlates and adds to the map.
-part observation/agenda, observation/progress, observation/proofs
+part observation/agenda, observation/progress, observation/proofs, observation/results
 
 import parallel
 import random
@@ -37,9 +37,6 @@ data Job { index: Size, seed: u64, threads: ThreadCount }
 
 // `samples` is how many each antenna took. There are measurements if the plan keeps the spectra.
 data Outcome { snapshot: Snapshot, canvas: Canvas, samples: Size, measurements: List<Measurement>? }
-
-// What the finished snapshots add up to. `kept` has their measurements, beside each one's index.
-type Results { progress: Progress, kept: List<(Size, List<Measurement>)> = [] }
 
 // Whether it has every two antennas exactly once, and each count is what comparing their signs
 // singly would find.
@@ -82,7 +79,7 @@ pub fn observe<E>(
   claim if succeeds { Observer.take_snapshot.calls.size == plan.snapshots }
 
   observer = Observer.new(plan, sources, scale)
-  var results = observer.blank_results(), seeds = random.new(plan.seed)
+  var results = Results.new(observer), seeds = random.new(plan.seed)
   for index in 0..plan.snapshots {
     invariant identical(seeds, seeds_after(plan.seed, index))
 
@@ -91,7 +88,7 @@ pub fn observe<E>(
     inspect(outcome.snapshot)
   }
 
-  observer.finish(results)
+  results.finish(observer)
 }
 
 // Returns the same as `observe`, and a glimpse of the first snapshot. It's faster, since each
@@ -107,7 +104,7 @@ pub fn survey(
 
   observer = Observer.new(plan, sources, scale)
   agenda = parallel.work_through(
-    Agenda.new(plan, observer.blank_results()),
+    Agenda.new(plan, Results.new(observer)),
     at_once: threads,
     next: (edit agenda) => {
       claim Agenda.next.calls.size == 1 and Agenda.next returned result
@@ -125,7 +122,7 @@ pub fn survey(
   // A proof can't see that `work_through` finishes each job that it takes.
   if agenda.samples_taken != plan.samples { panic("a snapshot was lost or repeated") }
   Agenda { results, first, .. } = take agenda
-  (observer.finish(results), first else panic("there's at least one snapshot"))
+  (results.finish(observer), first else panic("there's at least one snapshot"))
 }
 
 fn Observer.new(plan: Plan, sources: [Source], scale: PixelsPerArcminute) -> Observer {
@@ -295,58 +292,9 @@ spec fn streams_of(listener: Listener, samples: Int) -> [Stream] {
   listener.recorded.map(words => Stream { words, size: samples })
 }
 
-fn Observer.blank_results(self) -> Results {
-  Results { progress: Progress.new(@plan, @blank_total()) }
-}
-
 fn Observer.blank_total(self) -> Total {
   measurements = F64(@plan.snapshots) * F64(@plan.telescope.pairs().size)
   @painter.blank_total(measurements * @spectrometer.most_strength())
-}
-
-fn Results.add(edit self, observer: Observer, outcome: Outcome) {
-  @progress.add(observer, outcome.snapshot.index, outcome.canvas)
-  if outcome.measurements is some(measured) { @kept.push((outcome.snapshot.index, measured)) }
-}
-
-// They're in the snapshots' order, whichever finished first.
-fn Results.into_measurements(take self) -> List<Measurement> {
-  var kept = take @kept, all = List<Measurement>()
-  kept.sort_by(((index, _)) => index)
-  for (_, measured) in take kept { all.append(measured) }
-  all
-}
-
-fn Observer.finish(self, take results: Results) -> Observation {
-  require results.progress.snapshots == @plan.snapshots
-  claim (result.progress is none) == (@plan.progress_every is none)
-
-  // No row appears twice.
-  claim if result.progress is some(rows) {
-    every i in 1..rows.size { rows[i - 1].snapshots < rows[i].snapshots }
-  }
-
-  // The last row is for the very map that's returned.
-  claim if result.progress is some(rows) {
-    rows.last() is some(row)
-      and row.snapshots == @plan.snapshots
-      and identical(row.noise_level, result.image.noise_level)
-      and row.found == peaks.count_found(result.image, @sources, @plan.telescope.resolution())
-  }
-
-  earlier_rows = results.progress.rows
-  var image = @painter.image(results.progress.total), kept: Spectra? = none
-  if @plan.keeps_spectra {
-    kept = Spectra {
-      frequencies: @spectrometer.frequencies,
-      measurements: results.into_measurements(),
-      noise_level: image.noise_level,
-    }
-  }
-
-  image.normalize()
-  progress = @plan.progress_every.map(_ => earlier_rows + [@progress_row(@plan.snapshots, image)])
-  Observation { image, spectra: kept, progress }
 }
 
 // The lags follow the field across the sky: the middle one is the delay of the field's center.

@@ -220,7 +220,7 @@ test "snapshots that finish in any order make the same map, spectra and rows" (
   }
 
   observer = Observer.new(plan, [], 1)
-  var agenda = Agenda.new(plan, observer.blank_results())
+  var agenda = Agenda.new(plan, Results.new(observer))
   var running = List<Job>(), rng = random.new(seed)
   loop {
     while running.size < 4 and agenda.next(4) is some(job) { running.push(job) }
@@ -230,7 +230,7 @@ test "snapshots that finish in any order make the same map, spectra and rows" (
   }
 
   expect agenda.started == 10 and agenda.samples_taken == plan.samples and agenda.first?.index == 0
-  expect observer.finish(agenda.results) == survey(plan, [], 1, 1).0
+  expect agenda.results.finish(observer) == survey(plan, [], 1, 1).0
 }
 
 fn Agenda.finish_all_ready(edit self, observer: Observer) {
@@ -247,14 +247,15 @@ test "few batches wait behind a snapshot that's slow, and the rest follow once i
   }
 
   observer = Observer.new(plan, [], 1)
-  var agenda = Agenda.new(plan, observer.blank_results())
+  var agenda = Agenda.new(plan, Results.new(observer))
   slow = agenda.next(4) else panic("there's a first snapshot")
   agenda.finish_all_ready(observer)
-  expect agenda.started == started and agenda.results.progress.rows.is_empty()
+  expect agenda.started == started
+    and agenda.results.progress?.rows == progress_every.map(_ => List<ProgressRow>())
 
   agenda.finish(observer, observer.take_snapshot(slow, :glimpse))
   agenda.finish_all_ready(observer)
-  expect observer.finish(agenda.results) == survey(plan, [], 1, 1).0
+  expect agenda.results.finish(observer) == survey(plan, [], 1, 1).0
 }
 
 test "spectra are kept only if the plan asks, and they make the same map" {

@@ -46,11 +46,10 @@ fn Agenda.new(plan: Plan, take results: Results) -> Agenda {
 // If the last round has fewer snapshots than there are threads, the threads share them. There's no
 // job for now if progress is backed up behind one that's still running.
 fn Agenda.next(edit self, threads: ThreadCount) -> Job? {
-  claim (result is none)
-    == (old @jobs.size == @snapshots or @results.progress.is_backed_up(threads))
+  claim (result is none) == (old @jobs.size == @snapshots or @results.is_backed_up(threads))
   claim @jobs == if result is some(job) { old @jobs + [job] } else { old @jobs }
 
-  if @started >= @snapshots or @results.progress.is_backed_up(threads) { return none }
+  if @started >= @snapshots or @results.is_backed_up(threads) { return none }
   in_round = min(@snapshots - @started.round_down(threads), threads)
   job = Job { index: @started, seed: @seeds.next(), threads: threads.ceil_div(in_round) }
   @started += 1
