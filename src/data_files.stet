@@ -1,7 +1,7 @@
 // Saves each snapshot's signs and counts as text, for a student to check or to map another way.
 import io
 import ./links
-import ./observation { Snapshot }
+import ./snapshot { Snapshot }
 
 // A folder that held no observation, and that other runs are kept out of until this is dropped.
 // It's held open, so it stays the same folder whatever happens to its name.

@@ -5,13 +5,14 @@ import io
 import random
 import ./cleaning
 import ./data_files
-import ./observation { Snapshot }
+import ./observation
 import ./picture
 import ./picture_file
 import ./plan { LagCount, Plan, SnapshotCount, is_long_enough }
 import ./receivers { Noise }
 import ./report
 import ./sky { Source }
+import ./snapshot { Snapshot }
 import ./telescope { AntennaCount, Telescope, longest_delay }
 import ./threading { ThreadCount }
 

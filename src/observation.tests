@@ -1,8 +1,11 @@
 import math { tau }
+import ./correlator { Count }
+import ./painting { Painter }
 import ./plan { is_long_enough }
 import ./receivers { Noise }
 import ./sky { source_at }
-import ./telescope { Position, Telescope }
+import ./spectrum { Spectrometer }
+import ./telescope { Telescope, delay, field_center }
 
 fn small_plan(noise: Noise, seed: u64, antennas: Size = 8) -> Plan {
   Plan { telescope: Telescope.new(antennas), samples: 24_001, snapshots: 8, lags: 24, noise, seed }
@@ -153,24 +156,6 @@ test "every sample is taken, and every pair is counted at every lag of every sna
 
   expect taken == [4003; 3]
   expect hours == [-4.5, -1.5, 1.5, 4.5]
-}
-
-type ManyAntennas = Int where 2 <= it <= 40
-
-test "every pair's lags reach past the delay of each corner of the field" (
-  antennas: ManyAntennas,
-  hours: i8,
-) {
-  array = Telescope.new(antennas)
-  places = array.places(F64(hours) / 21.0)
-  corner = Position { east: each(-sky.reach, sky.reach), north: each(-sky.reach, sky.reach) }
-  for pair in array.pairs() {
-    late = delay(places[pair.second] - places[pair.first], corner.direction())
-    for size in [16, 17, 48] {
-      lags = comparison(pair, places, size).lags
-      expect F64(lags.first) < late < F64(lags.first + lags.size - 1)
-    }
-  }
 }
 
 test "each snapshot has new noise" {

@@ -1,10 +1,11 @@
 // The text that the command prints.
 import ./cleaning { CleanedMap }
 import ./imaging { Image, half_width }
-import ./observation { ProgressRow, Snapshot }
+import ./observation { ProgressRow }
 import ./peaks { Peak }
 import ./plan { Plan }
 import ./sky { Source }
+import ./snapshot { Snapshot }
 import ./spectrum
 
 // A character is about twice as tall as it's wide, so this keeps the map square.

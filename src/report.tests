@@ -2,9 +2,9 @@ import random
 import vectors { Vec3 }
 import ./correlator { Count }
 import ./imaging { image_drawn_by }
-import ./observation { PairCounts }
 import ./signs { Signs }
 import ./sky { source_at }
+import ./snapshot { PairCounts }
 import ./telescope { Pair, Position }
 
 fn spot_at(east: F64, north: F64) -> Image {

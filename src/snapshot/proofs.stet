@@ -1,5 +1,5 @@
-// The observation's lemmas.
-part of observation
+// The lemmas that carry the correlator's claims over to a snapshot.
+part of snapshot
 
 proof fn same_comparisons_same_pairs(tallies: [Tally], comparisons: [Comparison], antennas: Int) {
   require is_permutation(tallies.map(tally => tally.comparison), comparisons)
