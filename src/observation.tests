@@ -268,8 +268,8 @@ fn plain_rows(plan: Plan, sources: [Source], interval: Int) -> List<ProgressRow>
     if finished % interval != 0 and finished != plan.snapshots { continue }
     image = map_from_counts(plan, snapshots[..finished])
     listed = peaks.find(image, sources.size + 1)
-    matches = peaks.identify(listed, sources, plan.telescope.resolution(), image.noise_level)
-    found = matches.count(each => each is not none)
+    findings = peaks.identify(listed, sources, plan.telescope.resolution(), image.noise_level)
+    found = findings.verdicts.count(verdict => verdict is :source(_))
     rows.push(ProgressRow { snapshots: finished, noise_level: image.noise_level, found })
   }
 

@@ -16,6 +16,26 @@ pub fn Peak.is_too_faint(self, noise_level: F64) -> Bool {
   @brightness < least_signal_to_noise * noise_level
 }
 
+// What a peak is taken to be. A source is given by its index.
+pub type Verdict = source(Int) | too_faint | noise_or_sidelobe
+
+// What some peaks make of the planted sky. Each of `peaks` has its verdict, and `planted` has the
+// peak that each source would have on a perfect map.
+pub data Findings { peaks: List<Peak>, verdicts: List<Verdict>, planted: List<Peak> }
+
+// How many of the sources a peak stands for.
+pub fn Findings.count_found(self) -> Size { @verdicts.count(verdict => verdict is :source(_)) }
+
+// Returns those of `planted` that no peak stands for.
+pub fn Findings.not_found(self) -> List<Peak> {
+  var missed = List<Peak>()
+  for index, source in @planted {
+    if not @verdicts.has(:source(index)) { missed.push(source) }
+  }
+
+  missed
+}
+
 // Returns up to `count` local maximums that are above zero, brightest first.
 pub fn find(image: Image, count: Size) -> List<Peak> {
   var found = List<Peak>()
@@ -28,15 +48,6 @@ pub fn find(image: Image, count: Size) -> List<Peak> {
   found.sort_by(peak => -peak.brightness)
   found.truncate(count)
   found
-}
-
-// Returns one more peak than there are sources, to show how high the noise and sidelobes reach.
-pub fn listed(image: Image, sources: [Source]) -> List<Peak> { find(image, sources.size + 1) }
-
-// Returns how many of the sources the listed peaks stand for.
-pub fn count_found(image: Image, sources: [Source], resolution: F64) -> Size {
-  matches = identify(listed(image, sources), sources, resolution, image.noise_level)
-  matches.count(each => each is not none)
 }
 
 // It may be on the edge. Of pixels that tie, it's the first in reading order.
@@ -55,44 +66,41 @@ pub fn brightest_pixel(image: Image) -> Peak {
   }
 }
 
-// Returns the peak that each source would have on a perfect map, where the brightest is 1.
-pub fn ideal(sources: [Source]) -> List<Peak> {
-  strongest = sources.map(source => source.brightness).max() else return []
-  sources.map(source => Peak {
-    position: source.position,
-    brightness: source.brightness / strongest,
-  })
+// Lists one more peak than there are sources, to show how high the noise and sidelobes reach.
+pub fn findings_in(image: Image, sources: [Source], resolution: F64) -> Findings {
+  identify(find(image, sources.size + 1), sources, resolution, image.noise_level)
 }
 
-// Returns, for each peak, the index of the source that it stands for. Of those within `resolution`
-// that are bright enough, that's the nearest, then the brightest, then the first. A source that an
-// earlier peak has taken is left out, so two that blur into one peak don't both count as found.
-pub fn identify(found: [Peak], sources: [Source], resolution: F64, noise_level: F64) -> List<Int?> {
+// Gives each peak its verdict. Of the sources within `resolution` that are bright enough, a peak
+// stands for the nearest, then the brightest, then the first. A source that an earlier peak has
+// taken is left out, so two that blur into one peak don't both count as found.
+pub fn identify(found: [Peak], sources: [Source], resolution: F64, noise_level: F64) -> Findings {
+  claim identical(result.peaks[..], found) and result.verdicts.size == found.size
+
   // A peak under 5 times the noise level stands for no source.
-  claim result.size == found.size
   claim every i, peak in found {
-    if peak.brightness < 5.0 * noise_level { result[i] is none }
+    if peak.brightness < 5.0 * noise_level { result.verdicts[i] is :too_faint }
   }
 
   // A peak never stands for a source under a quarter of its own brightness.
   claim every i, peak in found {
-    if result[i] is some(index) {
+    if result.verdicts[i] is :source(index) {
       sources.map(source => source.brightness).max() is some(strongest)
         and 4.0 * (sources[index].brightness / strongest) >= peak.brightness
     }
   }
 
-  planted = ideal(sources)
-  var matches = List<Int?>(), is_taken = List.filled(sources.size, false)
+  planted = scaled_to_brightest(sources)
+  var verdicts = List<Verdict>(), is_taken = List.filled(sources.size, false)
   for peak in found {
-    invariant every i, matched in matches {
-      if matched is some(index) {
+    invariant every i, verdict in verdicts {
+      if verdict is :source(index) {
         0 <= index < sources.size and most_excess * planted[index].brightness >= found[i].brightness
       }
     }
 
     if peak.is_too_faint(noise_level) {
-      matches.push(none)
+      verdicts.push(:too_faint)
       continue
     }
 
@@ -102,11 +110,24 @@ pub fn identify(found: [Peak], sources: [Source], resolution: F64, noise_level: 
       .filter(i => not is_taken[i] and distances[i] <= resolution)
       .filter(i => most_excess * planted[i].brightness >= peak.brightness)
       .min_by(i => (distances[i], -sources[i].brightness))
-    if nearest is some(i) { is_taken[i] = true }
-    matches.push(nearest)
+    if nearest is some(i) {
+      is_taken[i] = true
+      verdicts.push(:source(i))
+    } else {
+      verdicts.push(:noise_or_sidelobe)
+    }
   }
 
-  matches
+  Findings { peaks: found, verdicts, planted }
+}
+
+// Returns the peak that each source would have on a perfect map, where the brightest is 1.
+fn scaled_to_brightest(sources: [Source]) -> List<Peak> {
+  strongest = sources.map(source => source.brightness).max() else return []
+  sources.map(source => Peak {
+    position: source.position,
+    brightness: source.brightness / strongest,
+  })
 }
 
 // Of neighbors that tie, only the first in reading order is a peak.

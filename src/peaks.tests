@@ -33,16 +33,19 @@ test "a dark map has no peaks" { expect find(dark_image(1), 9).is_empty() }
 
 test "a peak is matched with the nearest source within the resolution" {
   sources = [source_at(0.0, 0.0), source_at(1.0, 0.0), source_at(20.0, 0.0)]
-  expect identify([peak_at(0.8), peak_at(22.1), peak_at(18.0)], sources, 2.0, 0.1) == [1, none, 2]
+  expect identify([peak_at(0.8), peak_at(22.1), peak_at(18.0)], sources, 2.0, 0.1).verdicts
+    == [:source(1), :noise_or_sidelobe, :source(2)]
 }
 
 test "a source is matched only once" {
-  expect identify([peak_at(1.0), peak_at(0.0)], [source_at(0.0, 0.0)], 2.0, 0.1) == [0, none]
+  expect identify([peak_at(1.0), peak_at(0.0)], [source_at(0.0, 0.0)], 2.0, 0.1).verdicts
+    == [:source(0), :noise_or_sidelobe]
 }
 
 test "a peak stands for a source from exactly five times the noise level" {
   sources = [source_at(0.0, 0.0), source_at(20.0, 0.0)]
-  expect identify([peak_at(0.0, 0.625), peak_at(20.0, 0.624999)], sources, 2.0, 0.125) == [0, none]
+  expect identify([peak_at(0.0, 0.625), peak_at(20.0, 0.624999)], sources, 2.0, 0.125).verdicts
+    == [:source(0), :too_faint]
 }
 
 test "a source is found only by a listed peak that stands above the noise" {
@@ -57,7 +60,7 @@ test "a source is found only by a listed peak that stands above the noise" {
   sky = blurred(spots)
   image = Image.filled_by(1, noise_level, (row, column) => sky.at(row, column))
   sources = spots.filter(spot => planted.words().has("{spot.position.east}"))
-  expect count_found(image, sources, 2.0) == found
+  expect findings_in(image, sources, 2.0).count_found() == found
 }
 
 test "of the brightest pixels, the first in reading order is taken, even on the edge" {
@@ -77,20 +80,21 @@ test "a peak stands for the nearest, brightest and first free source of a quarte
   found = seen.map(spot => peak_at(F64(spot.east), F64(spot.brightness) / 8.0))
   sources = planted.map(spot => source_at(F64(spot.east), 0.0, F64(spot.brightness)))
   strongest = planted.map(spot => spot.brightness).max() else 1
-  matches = identify(found, sources, 2.0, 0.05)
+  verdicts = identify(found, sources, 2.0, 0.05).verdicts
   for i, peak in seen {
     var ranked = List<(Int, Int, Int)>()
     for index, source in planted {
       distance = (source.east - peak.east).abs()
       is_bright_enough = 4 * 8 * source.brightness >= peak.brightness * strongest
-      if peak.brightness >= 2
-          and distance <= 2
-          and is_bright_enough
-          and not matches[..i].has(index) {
+      if distance <= 2 and is_bright_enough and not verdicts[..i].has(:source(index)) {
         ranked.push((distance, -source.brightness, index))
       }
     }
 
-    expect matches[i] == ranked.min().map(best => best.2)
+    expect verdicts[i] == match ranked.min() {
+      _ if peak.brightness < 2 => Verdict.too_faint
+      some(best) => Verdict.source(best.2)
+      none => Verdict.noise_or_sidelobe
+    }
   }
 }

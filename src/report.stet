@@ -2,7 +2,7 @@
 import ./cleaning { CleanedMap }
 import ./imaging { Image, half_width }
 import ./observation { ProgressRow }
-import ./peaks { Peak }
+import ./peaks { Findings, Peak }
 import ./plan { Plan }
 import ./sky { Source }
 import ./snapshot { Snapshot }
@@ -138,7 +138,7 @@ fn brightest_in_cell(image: Image, down: Int, across: Int) -> F64 {
 }
 
 pub fn findings(image: Image, sources: [Source], resolution: F64) -> Text {
-  comparison(:peaks, peaks.listed(image, sources), sources, resolution, image.noise_level)
+  comparison(:peaks, peaks.findings_in(image, sources, resolution))
 }
 
 pub fn after_cleaning(cleaned: CleanedMap, sources: [Source], resolution: F64) -> Text {
@@ -147,7 +147,7 @@ pub fn after_cleaning(cleaned: CleanedMap, sources: [Source], resolution: F64) -
   if cleaned.detections.is_empty() { return outcome }
   noise_level = cleaned.image.noise_level
   "{outcome}The noise level is {decimal(noise_level, 4)}.\n\n{framed(cleaned.image)}\n"
-    + comparison(:detections, cleaned.detections, sources, resolution, noise_level)
+    + comparison(:detections, peaks.identify(cleaned.detections, sources, resolution, noise_level))
 }
 
 // `places` is how many decimals a brightness has.
@@ -157,40 +157,31 @@ table Listing | heading: Str          | places: Size | ending: Str {
 }
 
 // Lists what was found beside what was planted.
-fn comparison(
-  listing: Listing,
-  found: [Peak],
-  sources: [Source],
-  resolution: F64,
-  noise_level: F64,
-) -> Text {
-  matches = peaks.identify(found, sources, resolution, noise_level)
-  planted = peaks.ideal(sources)
+fn comparison(listing: Listing, found: Findings) -> Text {
   var text = """
     {listing.heading.pad_end(27)}What was planted
        east   north  bright       east   north  bright   off by
 
     """
-  for i, peak in found {
-    text.add("{columns(peak, listing)}    ")
-    if matches[i] is some(index) {
-      off_by = peak.position.distance_to(sources[index].position)
-      text.add("{columns(planted[index], listing)}{number(off_by)}'\n")
-    } else if peak.is_too_faint(noise_level) {
-      text.add("  (too faint to tell from noise)\n")
-    } else {
-      text.add("  (noise or a sidelobe)\n")
+  for i, peak in found.peaks {
+    beside = match found.verdicts[i] {
+      :source(index) => {
+        source = found.planted[index]
+        "{columns(source, listing)}{number(peak.position.distance_to(source.position))}'"
+      }
+      :too_faint => "  (too faint to tell from noise)"
+      :noise_or_sidelobe => "  (noise or a sidelobe)"
     }
+
+    text.add("{columns(peak, listing)}    {beside}\n")
   }
 
-  for index, source in planted {
-    if not matches.has(index) {
-      text.add("{"  (not found)".pad_end(27)}{columns(source, listing)}\n")
-    }
+  for source in found.not_found() {
+    text.add("{"  (not found)".pad_end(27)}{columns(source, listing)}\n")
   }
 
-  count = matches.count(each => each is not none)
-  text + "\nFound {count} of {sources.size.with_noun("source", "sources")} {listing.ending}.\n"
+  sources = found.planted.size.with_noun("source", "sources")
+  text + "\nFound {found.count_found()} of {sources} {listing.ending}.\n"
 }
 
 fn columns(peak: Peak, listing: Listing) -> Text {

@@ -58,6 +58,6 @@ fn Progress.rows_ending_with(self, observer: Observer, finished: Image) -> List<
 }
 
 fn ProgressRow.new(observer: Observer, snapshots: Size, image: Image) -> ProgressRow {
-  found = peaks.count_found(image, observer.sources, observer.plan.telescope.resolution())
-  ProgressRow { snapshots, noise_level: image.noise_level, found }
+  findings = peaks.findings_in(image, observer.sources, observer.plan.telescope.resolution())
+  ProgressRow { snapshots, noise_level: image.noise_level, found: findings.count_found() }
 }

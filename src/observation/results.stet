@@ -56,7 +56,8 @@ fn Results.finish(take self, observer: Observer) -> Observation {
       and row.snapshots == observer.plan.snapshots
       and identical(row.noise_level, result.image.noise_level)
       and row.found
-        == peaks.count_found(result.image, observer.sources, observer.plan.telescope.resolution())
+        == peaks.findings_in(result.image, observer.sources, observer.plan.telescope.resolution())
+          .count_found()
   }
 
   var image = observer.painter.image(@total), kept: Spectra? = none
