@@ -1,21 +1,15 @@
 // Saves each snapshot's signs and counts as text, for a student to check or to map another way.
 import io
-import ./links
 import ./snapshot { Snapshot }
 
 // A folder that held no observation, and that other runs are kept out of until this is dropped.
 // It's held open, so it stays the same folder whatever happens to its name.
 pub type Folder { opened: io.Folder, lock: io.Lock? }
 
-pub type Refusal = occupied(folder: Text) | data_name(path: Text)
+pub type Occupied { folder: Text }
 
-pub Refusal is Shown {
-  fn text(self) -> LogLine {
-    match self {
-      :occupied(folder) => "{folder} already holds an observation"
-      :data_name(path) => "{path}: that name is for an observation's signs or counts"
-    }
-  }
+pub Occupied is Shown {
+  fn text(self) -> LogLine { "{@folder} already holds an observation" }
 }
 
 // Makes the folder if it's missing. If another run is saving there, this waits for it to end.
@@ -38,20 +32,15 @@ pub fn Folder.reserve(path: Path) -> Folder {
 
   // The lock comes first, or two runs could both find the folder empty. Some disks have no locks.
   lock: io.Lock? = opened.lock() catch io.Error { reason: :unsupported, .. } { none }
-  if opened.list_names().any(name => is_data_name(name)) { fail Refusal.occupied(path.display()) }
+  if opened.list_names().any(name => is_data_name(name)) {
+    fail Occupied { folder: path.display() }
+  }
 
   Folder { opened, lock }
 }
 
-// Fails if saving at `path` could replace an observation's signs or counts, or add to them.
-pub fn refuse_data_name(path: Path) {
-  if links.names_along(path).any(name => is_data_name(name.bytes)) {
-    fail Refusal.data_name(path.display())
-  }
-}
-
 // Whether it's signs-N.txt or counts-N.csv, where N is three or more digits.
-fn is_data_name(name: [u8]) -> Bool {
+pub fn is_data_name(name: [u8]) -> Bool {
   number = name.strip_prefix("signs-")?.strip_suffix(".txt")
     else name.strip_prefix("counts-")?.strip_suffix(".csv")
   number is some(digits) and digits.size >= 3 and digits.all(digit => digit.is_digit())

@@ -4,13 +4,14 @@ import io
 import system { FileName }
 
 // Returns the path's own last name, and then that of each place that its links lead through or end
-// at, which needn't exist.
+// at, which needn't exist. A loop of links fails as `:invalid`, as it does in the system's own
+// calls.
 pub fn names_along(path: Path) -> List<FileName> {
   var steps: List<Path> = [path], seen = Set<Text>()
   loop {
     // A failure names what the user typed, and not where it led.
     next = (next_step(steps[steps.size - 1]) catch e { fail io.error(path, e.reason) }) else break
-    if not seen.add(next.display()) { fail io.error(path, :invalid) }  // The links form a loop.
+    if not seen.add(next.display()) { fail io.error(path, :invalid) }
     steps.push(next)
   }
 

@@ -162,7 +162,8 @@ fn main() -> u8 {
   run(cli.read<Options>("skymap")) catch e {
     return match e {
       cli.Error(mistake) => cli.report(mistake)
-      data_files.Refusal(refusal) => io.report(1, "skymap: {refusal}")
+      data_files.Occupied(refusal) => io.report(1, "skymap: {refusal}")
+      picture_file.Refusal(refusal) => io.report(1, "skymap: {refusal}")
       io.Error(failure) => io.report(1, "skymap: {failure}")
     }
   }

@@ -72,6 +72,7 @@ a_picture_with_no_place_is_refused_at_once() {
   "$PROGRAM" $tiny --data earlier > /dev/null
   refused nowhere/map.png $long --out nowhere/map.png
   refused nowhere/map.png $long --out nowhere/map.png --data unused
+  refused 'is invalid' $long --out /dev/no-such-device
   refused earlier $long --out earlier
   refused both $long --out both --data both
   refused "earlier/signs-000.txt\": $reserved" $long --out earlier/signs-000.txt
