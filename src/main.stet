@@ -9,7 +9,6 @@ import ./options { Options }
 import ./picture
 import ./picture_file
 import ./report
-import ./snapshot { Snapshot }
 
 const pixels_per_arcminute = 4
 
@@ -42,16 +41,16 @@ fn run(options: Options) {
   reserved = options.data.map(folder => data_files.Folder.reserve(folder.path()))
   if options.out is some(file) { picture_file.check(file.path()) }
 
-  var sections: List<Text> = [report.summary(plan)]
   observed = if reserved is some(folder) {
-    observation.observe(plan, sources, pixels_per_arcminute, cores.count(), snapshot => {
-      folder.save(snapshot)
-      if snapshot.index == 0 { sections.append(glimpse(snapshot)) }
-    })
+    observation.observe(
+      plan,
+      sources,
+      pixels_per_arcminute,
+      cores.count(),
+      snapshot => folder.save(snapshot),
+    )
   } else {
-    (surveyed, first) = observation.survey(plan, sources, pixels_per_arcminute, cores.count())
-    sections.append(glimpse(first))
-    surveyed
+    observation.survey(plan, sources, pixels_per_arcminute, cores.count())
   }
 
   image = observed.image
@@ -60,14 +59,7 @@ fn run(options: Options) {
     cleaning.clean(measured, pixels_per_arcminute, options.most_detections()).restored(resolution)
   })
 
-  if observed.progress is some(rows) { sections.push(report.progress(rows)) }
-  sections.push(report.map(image))
-  sections.push(report.findings(image, sources, resolution))
-  if cleaned is some(map) {
-    sections.push(report.after_cleaning(map, sources, resolution))
-  }
-
-  text = sections.join("\n")
+  text = report.whole(plan, sources, observed, cleaned)
   if options.out is some(file) {
     drawn = match cleaned {
       some(map) => picture.draw_both(image, map, sources)
@@ -81,10 +73,6 @@ fn run(options: Options) {
   }
 
   io.write_stdout(text)
-}
-
-fn glimpse(snapshot: Snapshot) -> List<Text> {
-  [report.first_signs(snapshot), report.first_counts(snapshot)]
 }
 
 fn main() -> u8 {

@@ -12,9 +12,14 @@ import ./snapshot { Job, Observer, Outcome, Snapshot }
 import ./spectra { Spectra }
 import ./threading { ThreadCount }
 
-// The map is scaled so that its brightest pixel is 1. There are spectra and rows of progress if the
-// plan asks for them.
-pub data Observation { image: Image, spectra: Spectra?, progress: List<ProgressRow>? }
+// The map is scaled so that its brightest pixel is 1. `glimpse` is of the first snapshot. There are
+// spectra and rows of progress if the plan asks for them.
+pub data Observation {
+  image: Image,
+  glimpse: Snapshot,
+  spectra: Spectra?,
+  progress: List<ProgressRow>?,
+}
 
 // The threads share one snapshot at a time, and `inspect` sees all of its signs and counts.
 pub fn observe<E>(
@@ -45,14 +50,14 @@ pub fn observe<E>(
   results.finish(observer)
 }
 
-// Returns the same as `observe`, and a glimpse of the first snapshot. It's faster, since each
-// thread has a snapshot of its own, and smaller, since signs are forgotten once they're counted.
+// Returns the same as `observe`. It's faster, since each thread has a snapshot of its own, and
+// smaller, since signs are forgotten once they're counted.
 pub fn survey(
   plan: Plan,
   sources: [Source],
   scale: PixelsPerArcminute,
   threads: ThreadCount,
-) -> (Observation, Snapshot) {
+) -> Observation {
   claim before Agenda.new(planned, _) { identical(planned, plan) }
   claim before Observer.new(planned, _, _) { identical(planned, plan) }
 
@@ -75,6 +80,5 @@ pub fn survey(
 
   // A proof can't see that `work_through` finishes each job that it takes.
   if agenda.samples_taken != plan.samples { panic("a snapshot was lost or repeated") }
-  Agenda { results, first, .. } = take agenda
-  (results.finish(observer), first else panic("there's at least one snapshot"))
+  (take agenda.results).finish(observer)
 }

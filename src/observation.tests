@@ -11,7 +11,7 @@ fn small_plan(noise: Noise, seed: u64, antennas: Size = 8) -> Plan {
   Plan { telescope: Telescope.new(antennas), samples: 24_001, snapshots: 8, lags: 24, noise, seed }
 }
 
-fn map_of(plan: Plan, sources: [Source]) -> Image { survey(plan, sources, 1, 4).0.image }
+fn map_of(plan: Plan, sources: [Source]) -> Image { survey(plan, sources, 1, 4).image }
 
 // No two of these are mirror images, so a flipped axis or a wrong sign can't pass.
 test "sources appear where they were planted, in order of brightness" {
@@ -180,10 +180,10 @@ test "a survey has an observation's map, and the start of its first snapshot, on
     (Plan { ..small_plan(1.0, 7, antennas: 3), snapshots: 3 }, [source_at(5.0, 9.0, 1.0)])
   var snapshots = List<Snapshot>()
   expected = observe(plan, sources, 1, each(1, 3), snapshot => snapshots.push(snapshot)).image
-  (Observation { image, .. }, first) = survey(plan, sources, 1, each(1, 2, 64))
+  Observation { image, glimpse, .. } = survey(plan, sources, 1, each(1, 2, 64))
   expect image.pixels == expected.pixels and image.noise_level == expected.noise_level
-  expect first.pairs == snapshots[0].pairs[..1]
-  expect first.streams.map(stream => stream.spell(64))
+  expect glimpse.pairs == snapshots[0].pairs[..1]
+  expect glimpse.streams.map(stream => stream.spell(64))
     == snapshots[0].streams.map(stream => stream.spell(64))
 }
 
@@ -214,8 +214,9 @@ test "snapshots that finish in any order make the same map, spectra and rows" (
     agenda.finish(observer, observer.take_snapshot(job, :glimpse))
   }
 
-  expect agenda.started == 10 and agenda.samples_taken == plan.samples and agenda.first?.index == 0
-  expect agenda.results.finish(observer) == survey(plan, [], 1, 1).0
+  expect agenda.started == 10 and agenda.samples_taken == plan.samples
+  expect agenda.results.glimpse?.index == 0
+  expect agenda.results.finish(observer) == survey(plan, [], 1, 1)
 }
 
 fn Agenda.finish_all_ready(edit self, observer: Observer) {
@@ -240,16 +241,16 @@ test "few batches wait behind a snapshot that's slow, and the rest follow once i
 
   agenda.finish(observer, observer.take_snapshot(slow, :glimpse))
   agenda.finish_all_ready(observer)
-  expect agenda.results.finish(observer) == survey(plan, [], 1, 1).0
+  expect agenda.results.finish(observer) == survey(plan, [], 1, 1)
 }
 
 test "spectra are kept only if the plan asks, and they make the same map" {
   (plan, sources) = (small_plan(1.0, 7, antennas: 4), [source_at(5.0, 9.0, 1.0)])
-  (usual, _) = survey(plan, sources, 1, 2)
+  usual = survey(plan, sources, 1, 2)
   expect usual.spectra is none
 
   keeping = Plan { ..plan, keeps_spectra: true }
-  (observed, _) = survey(keeping, sources, 1, each(1, 3))
+  observed = survey(keeping, sources, 1, each(1, 3))
   expect observed.image == usual.image and observed == observe(keeping, sources, 1, 2, _ => {})
 
   kept = observed.spectra else panic("the plan keeps them")
@@ -281,9 +282,9 @@ test "each row is for the map of the first snapshots, and asking for rows change
   plan = Plan { ..small_plan(15.0, 3, antennas: 5), snapshots: 6, keeps_spectra: true }
   interval = each(1, 2, 4, 5, 6, 7, Int.max_value())
   asking = Plan { ..plan, progress_every: interval }
-  (observed, _) = survey(asking, sources, 1, 4)
+  observed = survey(asking, sources, 1, 4)
   expect observed == observe(asking, sources, 1, 2, _ => {})
-  expect (Observation { ..observed, progress: none }) == survey(plan, sources, 1, 4).0
+  expect (Observation { ..observed, progress: none }) == survey(plan, sources, 1, 4)
 
   rows = observed.progress else panic("the plan asks for them")
   expected = plain_rows(plan, sources, interval)

@@ -1,7 +1,7 @@
 // The text that the command prints.
 import ./cleaning { CleanedMap }
 import ./imaging { Image, half_width }
-import ./observation { ProgressRow }
+import ./observation { Observation, ProgressRow }
 import ./peaks { Findings, Peak }
 import ./plan { Plan }
 import ./sky { Source }
@@ -17,7 +17,25 @@ const signs_shown = 64
 const lags_shown = 15
 const longest_bar = 16
 
-pub fn summary(plan: Plan) -> Text {
+// Returns the report, whose sections have a blank line between them.
+pub fn whole(plan: Plan, sources: [Source], observed: Observation, cleaned: CleanedMap?) -> Text {
+  resolution = plan.telescope.resolution()
+  var sections: List<Text> = [
+    summary(plan),
+    first_signs(observed.glimpse),
+    first_counts(observed.glimpse),
+  ]
+  if observed.progress is some(rows) { sections.push(progress(rows)) }
+  sections.push(map(observed.image))
+  sections.push(findings(observed.image, sources, resolution))
+  if cleaned is some(cleaned_map) {
+    sections.push(after_cleaning(cleaned_map, sources, resolution))
+  }
+
+  sections.join("\n")
+}
+
+fn summary(plan: Plan) -> Text {
   array = plan.telescope
   longest = array.baseline_meters(array.longest_pair())
   """
@@ -28,7 +46,7 @@ pub fn summary(plan: Plan) -> Text {
     """
 }
 
-pub fn first_signs(snapshot: Snapshot) -> Text {
+fn first_signs(snapshot: Snapshot) -> Text {
   var text = "Alone, each antenna's signs look like coin tosses.\n\n"
   for antenna, stream in snapshot.streams.first_items(antennas_shown) {
     text.add("  antenna {antenna}  {stream.spell(signs_shown)}\n")
@@ -38,7 +56,7 @@ pub fn first_signs(snapshot: Snapshot) -> Text {
 }
 
 // Plots the first pair's middle lags, which is where the sky shows.
-pub fn first_counts(snapshot: Snapshot) -> Text {
+fn first_counts(snapshot: Snapshot) -> Text {
   counted = snapshot.pairs[0]
   shown = counted.counts[counted.counts.size / 2 - lags_shown / 2..][..lags_shown]
   var strongest = F64.smallest_normal()
@@ -80,7 +98,7 @@ fn bar(value: F64) -> Text {
   if value < 0.0 { "{marks.pad_start(longest_bar)}|" } else { "{" ".repeat(longest_bar)}|{marks}" }
 }
 
-pub fn progress(rows: [ProgressRow]) -> Text {
+fn progress(rows: [ProgressRow]) -> Text {
   snapshots = aligned("snapshots", rows.map(row => "{row.snapshots}"), 11)
   noise = aligned("noise level", rows.map(row => decimal(row.noise_level, 4)), 13)
   found = aligned("found", rows.map(row => "{row.found}"), 7)
@@ -93,7 +111,7 @@ pub fn progress(rows: [ProgressRow]) -> Text {
   text
 }
 
-pub fn map(image: Image) -> Text {
+fn map(image: Image) -> Text {
   "All of the pairs together make a map, with north up and east to the left.\n"
     + "Its shades \"{shades}\" run from 0 to 1.\n\n{framed(image)}"
 }
@@ -137,11 +155,11 @@ fn brightest_in_cell(image: Image, down: Int, across: Int) -> F64 {
   brightest
 }
 
-pub fn findings(image: Image, sources: [Source], resolution: F64) -> Text {
+fn findings(image: Image, sources: [Source], resolution: F64) -> Text {
   comparison(:peaks, peaks.findings_in(image, sources, resolution))
 }
 
-pub fn after_cleaning(cleaned: CleanedMap, sources: [Source], resolution: F64) -> Text {
+fn after_cleaning(cleaned: CleanedMap, sources: [Source], resolution: F64) -> Text {
   made = cleaned.detections.size.with_noun("detection", "detections")
   outcome = "Cleaning made {made}, and stopped at the {cleaned.stop.name}.\n"
   if cleaned.detections.is_empty() { return outcome }

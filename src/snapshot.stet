@@ -59,6 +59,16 @@ pub spec fn has_each_pair_once(pairs: [Pair], antennas: Int) -> Bool {
     }
 }
 
+// Returns what `Detail.glimpse` keeps of it.
+pub fn Snapshot.glimpse(self) -> Snapshot {
+  Snapshot {
+    index: @index,
+    hours: @hours,
+    streams: @streams.map(signs => Signs.new(signs.words[..1], word_bits)),
+    pairs: @pairs[..1],
+  }
+}
+
 pub fn Observer.new(plan: Plan, sources: [Source], scale: PixelsPerArcminute) -> Observer {
   claim identical(result.plan, plan)
 

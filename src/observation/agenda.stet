@@ -1,15 +1,14 @@
 // Hands out a survey's snapshots to its threads, and adds up what they return.
 part of observation
 
-// How far a survey has got. `first` is the first snapshot, once it's finished, and `samples_taken`
-// adds up those that are. Proofs keep each job that has been handed out.
+// How far a survey has got. `samples_taken` adds up the finished snapshots. Proofs keep each job
+// that has been handed out.
 type Agenda {
   snapshots: SnapshotCount,
   seeds: random.Rng,
   results: Results,
   started: Size = 0,
   samples_taken: Size = 0,
-  first: Snapshot? = none,
   seed: ProofOnly<u64>,
   jobs: ProofOnly<List<Job>> = proof_only([]),
 }
@@ -57,10 +56,9 @@ fn Agenda.next(edit self, threads: ThreadCount) -> Job? {
   job
 }
 
-fn Agenda.finish(edit self, observer: Observer, take outcome: Outcome) {
+fn Agenda.finish(edit self, observer: Observer, outcome: Outcome) {
   @results.add(observer, outcome)
   @samples_taken += outcome.samples
-  if outcome.snapshot.index == 0 { @first = outcome.snapshot }
 }
 
 // Once all of the jobs have been handed out, they have every sample that was asked for.

@@ -1,9 +1,15 @@
 // Adds up the snapshots as they finish, and makes the map from their sum.
 part of observation
 
-// `total` is the map's own sum. `kept` has each snapshot's index and measurements, if the plan
-// keeps the spectra, and there's `progress` if it asks for rows.
-type Results { total: Total, kept: List<(Size, List<Measurement>)> = [], progress: Progress? }
+// `total` is the map's own sum, and `glimpse` is of the first snapshot, once that's finished.
+// `kept` has each snapshot's index and measurements, if the plan keeps the spectra, and there's
+// `progress` if it asks for rows.
+type Results {
+  total: Total,
+  glimpse: Snapshot? = none,
+  kept: List<(Size, List<Measurement>)> = [],
+  progress: Progress?,
+}
 
 fn Results.new(observer: Observer) -> Results {
   claim result.is_for(observer.plan)
@@ -27,6 +33,7 @@ fn Results.add(edit self, observer: Observer, outcome: Outcome) {
   claim @is_for(observer.plan) == (old self).is_for(observer.plan)
 
   index = outcome.snapshot.index
+  if index == 0 { @glimpse = outcome.snapshot.glimpse() }
   if outcome.measurements is some(measured) { @kept.push((index, measured)) }
   if edit @progress is some(progress) and progress.is_early(index) {
     progress.hold_back(observer, index, outcome.canvas)
@@ -71,7 +78,8 @@ fn Results.finish(take self, observer: Observer) -> Observation {
 
   image.normalize()
   rows = @progress.map(progress => progress.rows_ending_with(observer, image))
-  Observation { image, spectra: kept, progress: rows }
+  glimpse = @glimpse else panic("there's at least one snapshot")
+  Observation { image, glimpse, spectra: kept, progress: rows }
 }
 
 // Joins the snapshots' measurements in the order of their indexes, whichever finished first.
