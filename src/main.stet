@@ -2,13 +2,17 @@
 import cli
 import cores
 import io
-import ./cleaning
+import ./cleaning { CleanedMap }
 import ./data_files
-import ./observation
+import ./imaging { Image }
+import ./observation { Observation }
 import ./options { Options }
 import ./picture
 import ./picture_file
+import ./plan { Plan }
 import ./report
+import ./sky { Source }
+import ./spectra { Spectra }
 
 const pixels_per_arcminute = 4
 
@@ -36,40 +40,50 @@ fn run(options: Options) {
 
   (plan, sources) = (options.plan(), options.planted())
   if options.threads is some(most) { cores.at_most(most) }
+  folder = prepare_to_save(options)
+  observed = observe(plan, sources, folder)
+  cleaned = observed.spectra.map(measured => clean(measured, plan, options.most_detections()))
+  text = report.whole(plan, sources, observed, cleaned)
+  match options.out {
+    some(file) => save_and_print(file.path(), draw(observed.image, cleaned, sources), text)
+    none => io.write_stdout(text)
+  }
+}
 
+// Fails if `--data` or `--out` is refused, and otherwise returns the folder for any `--data`.
+fn prepare_to_save(options: Options) -> data_files.Folder? {
   // The folder comes first, since the picture may go in one that it makes.
   reserved = options.data.map(folder => data_files.Folder.reserve(folder.path()))
   if options.out is some(file) { picture_file.check(file.path()) }
+  reserved
+}
 
-  observed = if reserved is some(folder) {
-    observation.observe(
-      plan,
-      sources,
-      pixels_per_arcminute,
-      cores.count(),
-      snapshot => folder.save(snapshot),
-    )
-  } else {
-    observation.survey(plan, sources, pixels_per_arcminute, cores.count())
+// Saving needs each whole snapshot in turn. If there's no folder to save in, a survey is faster.
+fn observe(plan: Plan, sources: [Source], folder: data_files.Folder?) -> Observation {
+  (scale, threads) = (pixels_per_arcminute, cores.count())
+  match folder {
+    some(reserved) =>
+      observation.observe(plan, sources, scale, threads, taken => reserved.save(taken))
+    none => observation.survey(plan, sources, scale, threads)
   }
+}
 
-  image = observed.image
-  resolution = plan.telescope.resolution()
-  cleaned = observed.spectra.map(measured => {
-    cleaning.clean(measured, pixels_per_arcminute, options.most_detections()).restored(resolution)
-  })
+fn clean(measured: Spectra, plan: Plan, limit: cleaning.Limit) -> CleanedMap {
+  cleaning.clean(measured, pixels_per_arcminute, limit).restored(plan.telescope.resolution())
+}
 
-  text = report.whole(plan, sources, observed, cleaned)
-  if options.out is some(file) {
-    drawn = match cleaned {
-      some(map) => picture.draw_both(image, map, sources)
-      none => picture.draw(image, sources)
-    }
+fn draw(image: Image, cleaned: CleanedMap?, sources: [Source]) -> List<u8> {
+  match cleaned {
+    some(map) => picture.draw_both(image, map, sources)
+    none => picture.draw(image, sources)
+  }
+}
 
-    picture_file.save(file.path(), drawn) catch unsaved {
-      io.write_stdout(text) catch unprinted { Log.line("skymap: {unprinted}") }
-      fail unsaved
-    }
+// Neither one's failure costs the other. If both fail, both are reported.
+fn save_and_print(path: Path, drawn: [u8], text: Str) {
+  picture_file.save(path, drawn) catch unsaved {
+    io.write_stdout(text) catch unprinted { Log.line("skymap: {unprinted}") }
+    fail unsaved
   }
 
   io.write_stdout(text)
