@@ -24,6 +24,8 @@ pub fn Spectra.map(self, scale: PixelsPerArcminute) -> Image {
     canvas
   })
 
+  // A total's variance is the sum of its canvases'. Only the whole map's is known here, and not
+  // each part's, so one canvas carries all of it.
   canvases[0].variance = @noise_level * @noise_level
   var total = painter.blank_total(1.0 + @strength())
   for canvas in canvases { total.add(canvas) }

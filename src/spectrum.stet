@@ -90,8 +90,11 @@ pub simd fn Spectrometer.visibilities(self, counts: [Count]) -> List<Complex> {
 
   simd512.enable()
   last = counts.last() else return []
+
+  // This is `correlation` of each count. It's faster with the sines in a loop of their own.
   var correlations = counts.map(count => arcsine_angle(count))
   for edit value in correlations { value = value.sin() }
+
   var found = turned_all(@frequencies, 0.0, -F64(last.lag))
   for first in 0..found.size by channels_at_once {
     steps = @steps[first..].first_items(channels_at_once)
@@ -115,7 +118,9 @@ pub simd fn Spectrometer.visibilities(self, counts: [Count]) -> List<Complex> {
   found
 }
 
-// Returns where each frequency, raised by `offset`, has turned to after `time`.
+// Returns where each frequency, raised by `offset`, has turned to after `time`. This is
+// `Complex.turned` of each, spelled out for speed, with eight cosines and then eight sines at a
+// time.
 pub simd fn turned_all(frequencies: [F64], offset: F64, time: F64) -> List<Complex> {
   simd512.enable()
   var found = List<Complex>()
