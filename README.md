@@ -1,22 +1,36 @@
 # skymap
 
-Shows how a picture of the radio sky emerges from streams that look like pure noise. It simulates a
-telescope array that keeps only the sign of each sample, correlates the signs by XOR and population
-count, and turns the counts into a map.
+skymap shows students of radio astronomy how a picture of the sky emerges from streams that look like
+pure noise. It invents a sky, and simulates a telescope array that keeps only the sign of each sample.
+Then it correlates the signs by XOR and population count, and turns the counts into a map.
+
+To build it and make a map, run these from the project's folder:
 
     stet build -o tmp/skymap
     tmp/skymap --out tmp/map.png
 
-That runs 12 antennas with 4 million samples each, at 48 lags, in 0.1 s on four cores. It
-prints some raw signs, one pair's counts, the map as text, and the map's peaks beside what was
-planted:
+That observes with 12 antennas of 4 million samples each, at 48 lags, and takes 0.1 s on four cores.
+It prints a report with some raw signs, one pair's counts and the map as text. The report ends with the
+map's peaks beside what was planted:
 
     The brightest peaks        What was planted
        east   north  bright       east   north  bright   off by
      -11.42   15.88    1.00     -11.42   15.87    1.00    0.01'
       19.88  -20.99    0.80      19.88  -21.00    0.80    0.01'
+     -16.91  -19.55    0.63     -16.91  -19.54    0.63    0.02'
+       3.19   13.66    0.51       3.15   13.65    0.50    0.04'
+     -15.11    1.05    0.40     -15.08    1.11    0.40    0.06'
+     -19.25   21.50    0.07      (noise or a sidelobe)
 
-In the picture, north is up, east is to the left, and a ring marks each planted source.
+    Found 5 of 5 sources to within the resolution.
+
+It also saves the map as a picture, in tmp/map.png. North is up, east is to the left, and a ring marks
+each planted source.
+
+## Reading the peaks
+
+Places are in arcminutes from the middle of the map. A *sidelobe* is a false spot that a real source
+makes elsewhere on the map, because the array has so few antennas.
 
 A map's *noise level* is the standard deviation that a pixel would have if every sign were a coin
 toss. A peak under 5 times that is listed as `(too faint to tell from noise)`, and stands for no
@@ -44,14 +58,14 @@ then the first planted. If there's none, it's `(noise or a sidelobe)`.
 
 ## Saving
 
-`--data` refuses a folder that already holds an observation, so give each run a folder of its own. A
-run keeps to the folder that it checked. If you rename that, the run goes on saving there. If you
-remove it while there are snapshots to save, the run stops with an error. On a disk that has no locks,
-don't start two runs in one folder at once.
+`--data` saves each snapshot's signs and counts as text. It refuses a folder that already holds an
+observation, so give each run a folder of its own. A run keeps to the folder that it checked. If you
+rename that, the run goes on saving there. If you remove it while there are snapshots to save, the run
+stops with an error.
 
-`--out` refuses a name like an observation's files, signs-NNN.txt or counts-NNN.csv, and a link that
-leads through or ends at one. Following those links is the only reason that package.stet lets the
-program read anywhere.
+`--out` saves the picture. It refuses a name like an observation's files, signs-NNN.txt or
+counts-NNN.csv, and a link that leads through or ends at one. Following those links is the only reason
+that package.stet lets the program read anywhere.
 
 Both are checked before observing. If the picture can't be saved after all, as on a full disk, you
 still get the report.
@@ -59,6 +73,10 @@ still get the report.
 - **Signs under another name aren't protected.** If you move signs-000.txt to kept.txt, nothing can
   tell that it holds signs, even if you leave a link to it. `--out kept.txt` replaces them.
 - **Printing the report to the picture's own file loses the report,** as in `--out result > result`.
+- **On a disk that has no locks, two runs mustn't start in one folder at once,** since both could find
+  it free.
+- **Checking the links and saving the picture are separate steps,** so a program that keeps changing
+  the links at that very instant could get past the check.
 
 ## Watching the map emerge
 
@@ -88,7 +106,7 @@ away. Here the usual map shows only the first of four sources:
     tmp/skymap --clean --samples 40000000 --out tmp/map.png \
       --plant 5,-3,1 --plant -15,12,0.03 --plant 20,20,0.02 --plant -8,-20,0.01
 
-After the usual report come the reason that cleaning stopped, the cleaned map as text, and this:
+After the usual report come the reason that cleaning stopped, the cleaned map as text, and last this:
 
     The detections             What was planted
        east   north  bright       east   north  bright   off by
@@ -96,6 +114,8 @@ After the usual report come the reason that cleaning stopped, the cleaned map as
      -14.99   12.01   0.031     -15.00   12.00   0.030    0.01'
       19.98   20.07   0.022      20.00   20.00   0.020    0.07'
       -8.05  -20.03   0.010      -8.00  -20.00   0.010    0.05'
+
+    Found 4 of 4 sources after cleaning.
 
 A *detection* is a point source that's fitted to the pairs' spectra, and the *leftover* is the map of
 what the detections don't explain. Each round adds a detection at the leftover's brightest pixel, and
@@ -130,8 +150,12 @@ the cleaned one on the right, shaded so that its faintest detection is plain to 
 | Map | painting.stet, imaging.stet | Each pair paints stripes on the sky, which add up only where there's a source. This step is never told what was planted. |
 | Cleaning | cleaning.stet, fitting.stet | With `--clean`, point sources are fitted to the spectra by Newton's method, and subtracted. This step isn't told what was planted either. |
 
-observation.stet runs the steps before cleaning for each snapshot. The Earth stands still during a
-snapshot, and there's no atmosphere, interference or error in the instruments.
+main.stet reads the command line with options.stet, which makes a plan. snapshot.stet takes one snapshot
+through the steps before cleaning, and observation.stet adds the snapshots up into the map. peaks.stet
+then compares the map with what was planted, and report.stet and picture.stet show it.
+
+The Earth stands still during a snapshot, and there's no atmosphere, interference or error in the
+instruments.
 
 ## How it's made fast
 
@@ -142,7 +166,9 @@ threads share a snapshot's antennas, pairs and rows of the map.
   `Rng.normal` in vector lanes, to within a millionth. They depend on how that function works, and
   their tests fail if a new Stet changes it.
 - **Voltages.** convolution.stet filters the sources by fast Fourier transform. That gives an
-  estimate of each voltage, and one that's too near zero to trust is worked out exactly.
+  estimate of each voltage, and one that's too near zero to trust is worked out exactly. The margin
+  is over 30 standard deviations of the rounding error, which is a matter of statistics and not a
+  strict bound.
 - **Counts** are taken 512 samples and eight lags at a time.
 - **The map** is painted in tiles of 16 pixels.
 
@@ -164,84 +190,36 @@ the default array needs 11 s for 100 of them, and a minute for 176.
 
 ## What's proved, and what's tested
 
-The proofs are about calls that return, so it's only tested that a run ends and doesn't panic. It's
-also only tested that the command line's numbers reach the proved code, and that its answers are
-printed and saved correctly.
+`stet prove` checks the proofs, and `stet test --thorough --scripts` runs the tests. The scripts in
+slow/ try full-sized observations, and are run by hand.
 
-Proved:
-- **Every count is the one that comparing samples singly would give.** That covers the number compared
-  and the number that disagreed, at any length and any lag, and across word and chunk boundaries. The
-  counts are for the signs that the antennas heard, which are the ones that `--data` is given to save.
-  Passing the counts on to the map is only tested.
-- **Every two antennas are counted exactly once** in each snapshot, at as many consecutive lags as
-  were asked for. Where those lags are centered is only tested.
-- **The same signs give the same counts on any number of threads,** and a snapshot's seed doesn't
-  depend on the threads. That the signs themselves come out the same is only tested.
-- **Snapshots are started in order, with none skipped or repeated.** Each listens for its whole share
-  of the samples, and the shares add up to the number that was asked for. With `--data`, a run that
-  succeeds is proved to take them all. Without it, each run checks at the end that the samples add up.
-  That every snapshot gets into the map is only tested.
-- **A peak or a detection under 5 times the noise level is never matched with a source,** and none is
-  matched with a source under a quarter of its own brightness, where the brightest source is 1. Working
-  out the noise level, finding and scaling the peaks, choosing among the sources that are bright
-  enough and counting the matches are only tested.
-- **No row of progress appears twice, and the last is for the observation's own uncleaned map.** It
-  has that map's noise level, and counts the sources from that map's peaks. That the report counts the
-  same number, and that the earlier rows have the right noise level and count, are only tested.
-- **Cleaning keeps to its limit, and gives the true reason for stopping:** the first of the three that
-  applies to its final leftover. Working out the leftover and its noise level is only tested.
-- **Adjusting the detections never makes their fit worse,** by the program's own measure, and never
-  adds or drops one. That this measure is the sum of squares, and that adjusting reaches the nearest
-  best fit, are only tested.
-- **A run that's refused** by the first checks of `--data` and `--out` doesn't observe, save a
-  snapshot or the picture, or print the report. Which runs are refused, and that the checks themselves
-  change no file, are only tested.
-- **Signs and counts are saved only through the open folder** that was listed and had no name like an
-  observation's, and never by a path. Which names those are, and that an open folder stays the same one
-  when it's renamed or removed, are only tested.
-- **Once there's a map, the command tries to print,** even if the picture can't be saved. That it
-  prints the whole report is only tested.
+These are **proved** of the source code, for every call that returns:
 
-`stet prove` lists one kind of assumption: where a claim runs some code again, that code returns. In
-each case the program runs the same code itself, in `Window.copy_to`, cleaning, adjusting
-or progress.
+- Every count is the one that comparing the signs singly would give, at any length and lag, across
+  word and chunk boundaries, and on any number of threads.
+- Each snapshot counts every two antennas once, at as many consecutive lags as its plan asks for.
+- Snapshots start in order, with none skipped or repeated, and their seeds don't depend on the threads.
+  Their shares of the samples add up to the plan's number.
+- A peak or a detection is never matched with a source if it's under 5 times the noise level, or if the
+  source has under a quarter of its brightness.
+- No row of progress appears twice, and the last is for the observation's own uncleaned map.
+- Cleaning keeps to its limit, and its reason for stopping is the first that applies to its leftover.
+- Adjusting the detections never adds or drops one, or makes the program's measure of their fit worse.
+- A run that the first checks of `--data` or `--out` refuse doesn't observe, save or print a report.
+- Signs and counts are saved only through the open folder that was found free.
+- Once there's a map, the command tries to print, even if the picture can't be saved.
 
-Only tested:
-- **Counts, in the built program.** The proofs are about the source. test/recount.py recounts the
-  program's own signs, which checks the real vector instructions.
-- **Threads.** What a thread's working memory held before, and which antennas share it, make no
-  difference to the signs. Snapshots can finish in any order. test/threads.sh checks that the signs,
-  counts, report and picture are the same, byte for byte, with a limit of 1, 2, 3 or 64 threads. It
-  checks a cleaned report and picture too, and the table of progress.
-- **Signs** are compared with a plain version that works out every voltage. How near zero an estimate
-  can be trusted is a matter of statistics, and not a strict bound: the margin is over 30 standard
-  deviations of its rounding error.
-- **A seed's signs, counts and picture** are what they were before the program was tuned.
-  test/answers.sh checks eight observations and their reports byte for byte, and slow/answers.sh
-  checks the two above. The map's pixels are rounded differently, far below what the report or the
-  picture shows.
-- **Sources** that are bright and well apart appear within the resolution of where they were planted,
-  at about their relative brightness. test/sources.py checks that of the built program. The map is
-  also compared with a direct Fourier sum and with a plain version, and the signals with theory.
-- **The map** can be made again from the counts and the geometry, without knowing what was planted.
-- **The noise level** is within 0.1% of a plain version's for the middle pixel, and within 5% of how
-  widely all the pixels scatter in hundreds of maps of pure noise.
-- **Progress** has a row for every N snapshots, which matches a map that's made afresh from their
-  counts. Asking for it changes nothing else in the report, the picture or the saved data.
-- **Cleaning loses no light and invents none.** On generated skies, the leftover and a plain version's
-  map of each detection add up to the uncleaned map.
-- **Detections** stay on the map with a brightness of zero or more, and no nudge betters their fit.
-  test/refit.py fits the built program's again from its saved counts and the geometry, and gets the
-  digits that were printed. Planting more sources that change no sign changes no detection.
-- **Saving.** An earlier observation is never changed or added to, even by runs that start at once,
-  so long as the disk has locks. That's tried on a simulated disk, and by test/saving.sh on a real one.
-  So are renaming and removing the folder, which the simulation does before each file operation.
-- **Links** don't take a picture to a name like an observation's, wherever it is in a chain of up to
-  three, or whenever in the run such a link is made. But checking and saving are separate steps, so a
-  program that keeps changing the links at that very instant could get past the check.
-- **Large runs.** test/sizes.sh gives a minute each to very many sources, antennas, snapshots, lags
-  and samples, to cleaning many antennas, snapshots, lags and detections, and to many rows of
-  progress. slow/cleaning.sh times the cleaning of full-sized observations.
-- Everything else, including the geometry, the text and the PNG file.
+Everything else is **only tested**. That includes:
 
-Indexes and integer arithmetic that the compiler can't prove safe are checked at run time.
+- **The whole run.** It ends without a panic, the options reach the proved code, and that code's
+  answers are printed and saved correctly. A script also recounts the built program's saved signs.
+- **Signs.** They match a plain version's. They're the same on any number of threads, and so are the
+  report and the picture.
+- **The map.** It's made from every snapshot's counts, at the right lags, without knowing what was
+  planted. Bright, well-separated sources appear in place, at about their relative brightness.
+- **Peaks and progress.** The noise level, the peaks, the choice among sources and the number found are
+  right, in the report and in each row.
+- **Cleaning.** The leftover loses no light and invents none, and the fit is the nearest least-squares
+  one.
+- **Saving.** The right runs are refused, and they change no file. An earlier observation stays as it
+  was, despite runs that start at once, renamed or removed folders, and links.
